@@ -1,0 +1,83 @@
+// The shape of a hotel. Each level has a corridor between two rows of bays, and on a guest floor
+// each of those bays is a room.
+
+pub const max_floors = 30
+pub const max_bays = 20
+pub const basement = -1
+pub const ground = 0
+
+pub type Floor = Int where 1 <= it <= max_floors, "Enter a number from 1 to 30."
+pub type Bay = Int where 1 <= it <= max_bays, "Enter a number from 1 to 20."
+
+// The guest floors are above the basement and the ground floor, and the roof is above them all.
+pub type Level = Int where basement <= it <= max_floors + 1
+
+pub table Row | label: Str {
+  back        | "Courtyard side"
+  corridor    | "Corridor"
+  front       | "Street side"
+}
+
+pub data Spot { level: Level, bay: Bay, row: Row }
+
+pub data Room { floor: Floor, bay: Bay, is_front: Bool }
+
+// Odd numbers face the street, so 301 is across the corridor from 302.
+pub fn Room.number(self) -> Int { @floor * 100 + @bay * 2 - Int(@is_front) }
+
+pub fn Room.numbered(number: Int) -> Room? {
+  claim if result is some(room) { room.number() == number }
+
+  door = number % 100
+  Room {
+    floor: try Floor.of(number / 100),
+    bay: try Bay.of((door + 1) / 2),
+    is_front: door % 2 == 1,
+  }
+}
+
+pub proof fn rooms_have_their_own_numbers(room: Room) { claim Room.numbered(room.number()) == room }
+
+pub fn Room.spot(self) -> Spot {
+  Spot { level: @floor, bay: @bay, row: if @is_front { :front } else { :back } }
+}
+
+// Whether the other room is this one, or is next door, across the corridor, above or below.
+pub fn Room.is_near(self, other: Room) -> Bool {
+  (@floor - other.floor).abs() + (@bay - other.bay).abs() + Int(@is_front != other.is_front) <= 1
+}
+
+pub data Building { floors: Floor, bays: Bay }
+
+pub fn Building.roof(self) -> Level { @floors + 1 }
+
+pub fn Building.has(self, spot: Spot) -> Bool { spot.level <= @roof() and spot.bay <= @bays }
+
+pub fn Building.has_room(self, room: Room) -> Bool { room.floor <= @floors and room.bay <= @bays }
+
+pub fn Building.room_at(self, spot: Spot) -> Room? {
+  claim if result is some(room) { @has_room(room) and room.spot() == spot }
+
+  if spot.row == :corridor { return none }
+  room = Room { floor: try Floor.of(spot.level), bay: spot.bay, is_front: spot.row == :front }
+  if @has_room(room) { room } else { none }
+}
+
+// Every room, in the order of their numbers.
+pub fn Building.rooms(self) -> List<Room> {
+  var rooms = List<Room>()
+  for floor in 1..=@floors {
+    for bay in 1..=@bays {
+      rooms.push(Room { floor, bay, is_front: true })
+      rooms.push(Room { floor, bay, is_front: false })
+    }
+  }
+
+  rooms
+}
+
+pub fn Building.level_name(self, level: Level) -> Text {
+  if level == basement { return "Basement" }
+  if level == ground { return "Ground" }
+  if level == @roof() { "Roof" } else { "Floor {level}" }
+}

@@ -1,0 +1,69 @@
+// How sound spreads through a building. It takes whichever route loses the least.
+import ./building { Spot }
+
+// What a sound loses at each step, in decibels.
+pub const floor_loss = 8
+pub const wall_loss = 7
+pub const door_loss = 5
+pub const corridor_loss = 4
+
+pub const max_decibels = 90
+
+// What a sound passes on its way. `corridor` is how many bays it travels along one.
+pub data Route { floors: Int = 0, walls: Int = 0, doors: Int = 0, corridor: Int = 0 }
+
+pub fn Route.loss(self) -> Int {
+  @floors * floor_loss + @walls * wall_loss + @doors * door_loss + @corridor * corridor_loss
+}
+
+// Every level has the same plan, so there's nothing to search. The best route either goes straight
+// through the walls of one row, or goes round by the corridor.
+pub fn route(from: Spot, to: Spot) -> Route {
+  claim result.loss() >= 0 and (result.loss() == 0) == (from == to)
+
+  floors = (from.level - to.level).abs()
+  bays = (from.bay - to.bay).abs()
+  doors = Int(from.row != :corridor) + Int(to.row != :corridor)
+  around = Route { floors, doors, corridor: bays }
+  through = Route { floors, walls: bays }
+  if from.row == to.row and through.loss() < around.loss() { through } else { around }
+}
+
+// What's lost between two spots that touch, or none if they don't.
+spec fn step_loss(a: Spot, b: Spot) -> Int? {
+  (floors, bays) = ((a.level - b.level).abs(), (a.bay - b.bay).abs())
+  if a.row == b.row and floors == 1 and bays == 0 { return floor_loss }
+  if a.row == b.row and floors == 0 and bays == 1 {
+    return if a.row == :corridor { corridor_loss } else { wall_loss }
+  }
+
+  is_doorway = (a.row == :corridor) != (b.row == :corridor)
+  if is_doorway and floors == 0 and bays == 0 { door_loss } else { none }
+}
+
+pub proof fn no_detour_is_louder(from: Spot, neighbor: Spot, to: Spot) {
+  claim if step_loss(neighbor, to) is some(step) {
+    route(from, to).loss() <= route(from, neighbor).loss() + step
+  }
+}
+
+// Decibels don't add up, but power does. This is in hundredths of the power of 0 dB, and is whole
+// so that a sum never depends on its order.
+pub type Power = Int where 0 <= it <= 100_000_000_000
+
+const first_ten_powers = [100, 126, 158, 200, 251, 316, 398, 501, 631, 794]
+
+const powers: List<Power> =
+  List.filled_by(max_decibels + 1, level => first_ten_powers[level % 10] * 10.pow(level / 10))
+
+// A sound that has fallen below 0 dB is gone.
+pub fn power(decibels: Int) -> Power {
+  require decibels <= max_decibels
+
+  if decibels < 0 { 0 } else { powers[decibels] }
+}
+
+// This rounds down, so a level never reads as being at a threshold that it hasn't reached.
+pub fn decibels(total_power: Int) -> Int {
+  max(0, powers.partition_point(step => step <= total_power) - 1)
+}
