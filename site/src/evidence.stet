@@ -1,0 +1,88 @@
+// What the team has painted, and how well some sources account for it.
+import time { Date }
+import ./building { Room }
+import ./source { Source, would_disturb }
+
+// One room on one night.
+pub data Stay { night: Date, room: Room }
+
+pub type Mark = disturbed | quiet | empty
+pub type Marks = Map<Stay, Mark>
+
+// A false alarm is a room that was confirmed quiet, though the sources would have disturbed it.
+pub type Finding = explained | unexplained | false_alarm | rightly_quiet | no_evidence
+
+table finding_for(mark: Mark, is_loud: Bool) -> Finding {
+  :disturbed | true  => :explained
+  :disturbed | false => :unexplained
+  :quiet     | true  => :false_alarm
+  :quiet     | false => :rightly_quiet
+  :empty     | _     => :no_evidence
+}
+
+pub fn judge(sources: [Source], stay: Stay, mark: Mark) -> Finding {
+  claim (result == :no_evidence) == (mark == :empty)
+  claim (result is :explained | :unexplained) == (mark == :disturbed)
+  claim if result == :explained {
+    any source in sources { not source.nights_off.has(stay.night) }
+  }
+
+  finding_for(mark, would_disturb(sources, stay.room, stay.night))
+}
+
+pub data Tally { explained: Size = 0, unexplained: Size = 0, false_alarms: Size = 0 }
+
+// How many of these stays have this mark, and are within earshot of the sources.
+spec fn count_loud(entries: [MapEntry<Stay, Mark>], mark: Mark, sources: [Source]) -> Int {
+  entries.count(it => it.value == mark and would_disturb(sources, it.key.room, it.key.night))
+}
+
+pub fn tally(sources: [Source], marks: Marks) -> Tally {
+  claim result.explained + result.unexplained == marks.count((_, mark) => mark == :disturbed)
+
+  // An empty room is in none of the counts.
+  claim result.explained == count_loud(marks.entry_list(), :disturbed, sources)
+  claim result.false_alarms == count_loud(marks.entry_list(), :quiet, sources)
+
+  var counts = Tally {}
+  for stay, mark in marks {
+    spec seen = marks.entry_list()[..marks.size - _rest.size()]
+
+    invariant counts.explained + counts.unexplained == seen.count(it => it.value == :disturbed)
+    invariant counts.explained == count_loud(seen, :disturbed, sources)
+    invariant counts.false_alarms == count_loud(seen, :quiet, sources)
+
+    match judge(sources, stay, mark) {
+      :explained => counts.explained += 1
+      :unexplained => counts.unexplained += 1
+      :false_alarm => counts.false_alarms += 1
+      :rightly_quiet | :no_evidence => {}
+    }
+  }
+
+  counts
+}
+
+// The explained complaints, as a percentage of all complaints and false alarms. Rooms that were
+// rightly quiet are left out, or a source that reaches nobody would score well in a quiet hotel.
+pub fn Tally.fit(self) -> Int {
+  claim 0 <= result <= 100
+  claim (result == 100) == (@explained > 0 and @unexplained == 0 and @false_alarms == 0)
+  claim if @explained == 0 { result == 0 }
+
+  if @explained == 0 { return 0 }
+  100 * @explained / (@explained + @unexplained + @false_alarms)
+}
+
+// The stays with this finding, newest first.
+pub fn stays_found(finding: Finding, sources: [Source], marks: Marks) -> List<Stay> {
+  claim result.size == marks.count((stay, mark) => judge(sources, stay, mark) == finding)
+
+  var stays = List<Stay>()
+  for stay, mark in marks {
+    if judge(sources, stay, mark) == finding { stays.push(stay) }
+  }
+
+  stays.sort_by(stay => (-stay.night.day_number(), stay.room.number()))
+  stays
+}
