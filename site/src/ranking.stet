@@ -1,0 +1,52 @@
+// Ranks every source and every pair of sources by how well it fits the evidence.
+import ./evidence { Marks, Tally }
+import ./source { Source }
+
+pub data Candidate { sources: List<Source>, tally: Tally }
+
+pub fn Candidate.ids(self) -> List<Int> { @sources.map(source => source.id) }
+
+pub fn Candidate.name(self) -> Text { @sources.map(source => source.name).join(" + ") }
+
+fn weigh(take sources: List<Source>, marks: Marks) -> Candidate {
+  tally = evidence.tally(sources, marks)
+  Candidate { sources, tally }
+}
+
+fn singles_and_pairs(sources: [Source]) -> List<List<Source>> {
+  var groups = List<List<Source>>()
+  for at, first in sources {
+    groups.push([first])
+    for second in sources[at + 1..] { groups.push([first, second]) }
+  }
+
+  groups
+}
+
+// The best fit comes first. A tie goes to a single source, and then to whichever explains more.
+pub fn rank(sources: [Source], marks: Marks) -> List<Candidate> {
+  spec complaints = marks.count((_, mark) => mark == :disturbed)
+  claim every it in result { it.tally.explained + it.tally.unexplained == complaints }
+  claim every it in result { it.tally == evidence.tally(it.sources, marks) }
+  claim every at in 1..result.size { result[at - 1].tally.fit() >= result[at].tally.fit() }
+
+  var candidates = singles_and_pairs(sources).map(group => weigh(group, marks))
+  candidates.sort_by(it => (-it.tally.fit(), it.sources.size, -it.tally.explained))
+  candidates
+}
+
+// Leaves out each pair that fits no better than one of its sources does alone. Otherwise the top of
+// the ranking would be the real culprit, paired in turn with every harmless machine.
+pub fn shortlist(ranked: [Candidate]) -> List<Candidate> {
+  singles = ranked.filter(it => it.sources.size == 1)
+  ranked.filter(it => it.sources.size == 1 or singles.all(single => not outdoes(single, it)))
+}
+
+fn outdoes(single: Candidate, pair: Candidate) -> Bool {
+  pair.ids().has(single.sources[0].id) and single.tally.fit() >= pair.tally.fit()
+}
+
+// The best candidate that explains anything at all.
+pub fn leader(ranked: [Candidate]) -> Candidate? {
+  ranked.first_where(candidate => candidate.tally.explained > 0)
+}

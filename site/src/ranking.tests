@@ -1,0 +1,62 @@
+import ./evidence { Mark }
+import ./fixtures { march, painted, pump_in, room }
+
+fn fits(candidates: [Candidate]) -> List<Text> {
+  candidates.map(candidate => "{candidate.name()}: {candidate.tally.fit()}")
+}
+
+fn three_pumps() -> List<Source> { [pump_in(901, 37), pump_in(119, 37), pump_in(101, 37)] }
+
+fn two_clusters() -> Marks {
+  painted([(1, 101, :disturbed), (1, 103, :disturbed), (1, 119, :disturbed)])
+}
+
+test "singles and pairs are ranked by fit, and a single wins a tie" {
+  expect fits(rank(three_pumps(), two_clusters())) == [
+    "Pump 119 + Pump 101: 100", "Pump 101: 66", "Pump 901 + Pump 101: 66", "Pump 119: 33",
+    "Pump 901 + Pump 119: 33", "Pump 901: 0",
+  ]
+}
+
+test "the shortlist has only the pairs that beat both of their sources" {
+  expect fits(shortlist(rank(three_pumps(), two_clusters())))
+    == ["Pump 119 + Pump 101: 100", "Pump 101: 66", "Pump 119: 33", "Pump 901: 0"]
+}
+
+test "there's no leader until something is explained" {
+  expect leader(rank([], two_clusters())) is none
+  expect leader(rank([pump_in(901, 37)], two_clusters())) is none
+  expect leader(rank(three_pumps(), two_clusters()))?.name() == "Pump 119 + Pump 101"
+}
+
+// These are small, so that generated sources and marks often meet.
+type Day = Int where 1 <= it <= 3
+type Number = Int where 101 <= it <= 108
+type Soft = Int where 30 <= it <= 50
+
+// The same sum, in floating point, and straight from the definition of a decibel.
+fn model_is_loud(sources: [Source], day: Int, number: Int) -> Bool {
+  var power = 0.0
+  for source in sources {
+    level = source.loudness - source.route_to(room(number).spot()).loss()
+    if level >= 0 and not source.nights_off.has(march(day)) { power += 10.0.pow(F64(level) / 10.0) }
+  }
+
+  power > 999.999
+}
+
+test "the ranking matches a plain model" (
+  pumps: [(Number, Soft, Day); 4],
+  entries: List<(Day, Number, Mark)>,
+) {
+  sources = pumps.map(((number, loudness, day)) => pump_in(number, loudness, off: [day]))
+  marks = painted(entries.map(((day, number, mark)) => (Int(day), Int(number), mark)))
+  ranked = rank(sources, marks)
+  expect ranked.size == 4 + 6
+  expect ranked == rank(sources, marks.filter((_, mark) => mark != :empty))
+  for it in ranked {
+    loud = marks.filter((stay, _) => model_is_loud(it.sources, stay.night.day, stay.room.number()))
+    expect it.tally.explained == loud.count((_, mark) => mark == :disturbed)
+    expect it.tally.false_alarms == loud.count((_, mark) => mark == :quiet)
+  }
+}
