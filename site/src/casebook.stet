@@ -1,0 +1,105 @@
+// Everything that the team has recorded about one hotel, and the changes that they can make to it.
+import json { Json }
+import time { Date }
+import ./building { Building, Room, Spot }
+import ./evidence { Mark, Marks, Stay }
+import ./source { Source }
+
+// Every pair is weighed again after each change, and this many sources make 435 pairs.
+pub const max_sources = 30
+
+pub type Refusal = too_many_sources | outside_building
+
+pub type Casebook {
+  pub hotel: Text,
+  pub is_example: Bool = false,
+  pub readonly building: Building,
+  pub readonly sources: List<Source> = [],
+  pub readonly marks: Marks = Map(),
+} where sources.size <= max_sources
+  // Nothing that counts toward a ranking is out of sight.
+  claim every stay, _ in @marks { @building.has_room(stay.room) }
+  claim every source in @sources { @building.has(source.spot) }
+  claim every later in 0..@sources.size {
+    every earlier in 0..later { @sources[earlier].id != @sources[later].id }
+  }
+
+pub Casebook is Json
+
+pub fn Casebook.new(hotel: Str, building: Building) -> Casebook { Casebook { hotel, building } }
+
+// Gives these rooms a mark for one night, or with none, erases theirs.
+pub fn Casebook.paint(edit self, night: Date, rooms: [Room], mark: Mark?) {
+  for room in rooms {
+    if @building.has_room(room) { @set_mark(Stay { night, room }, mark) }
+  }
+}
+
+fn Casebook.set_mark(edit self, stay: Stay, mark: Mark?) {
+  require @building.has_room(stay.room)
+  claim @marks.get(stay) == mark
+  claim every other: Stay {
+    other == stay or @marks.get(other) == (old @marks).get(other)
+  }
+
+  if mark is some(paint) { @marks[stay] = paint } else { @marks.swap_remove(stay) }
+}
+
+pub fn Casebook.clear_night(edit self, night: Date) {
+  @marks.retain((stay, _) => stay.night != night)
+}
+
+pub fn Casebook.count_on(self, night: Date, wanted: Mark) -> Int {
+  @marks.count((stay, mark) => mark == wanted and stay.night == night)
+}
+
+pub fn Casebook.last_painted_night(self) -> Date? { @marks.map((stay, _) => stay.night).max() }
+
+pub fn Casebook.unused_id(self) -> Int {
+  claim every source in @sources { source.id != result }
+
+  var id = 1
+  while @sources.any(source => source.id == id) { id += 1 }
+  id
+}
+
+// Adds a source, or replaces the one that has its id.
+pub fn Casebook.put_source(edit self, take source: Source) {
+  if not @building.has(source.spot) { fail Refusal.outside_building }
+  if @sources.find_where(other => other.id == source.id) is some(at) {
+    @sources[at] = source
+  } else {
+    if @sources.size == max_sources { fail Refusal.too_many_sources }
+    @sources.push(source)
+  }
+}
+
+pub fn Casebook.remove_source(edit self, id: Int) {
+  if @sources.find_where(source => source.id == id) is some(at) { _ = @sources.remove(at) }
+}
+
+pub fn Casebook.set_active(edit self, id: Int, night: Date, is_active: Bool) {
+  at = @sources.find_where(source => source.id == id) else return
+  edit nights_off = @sources[at].nights_off
+  if is_active { nights_off.swap_remove(night) } else { nights_off.add(night) }
+}
+
+// The marks of rooms that no longer exist are dropped, and the sources move in with the walls.
+pub fn Casebook.rebuild(edit self, building: Building) {
+  claim every stay, mark in old @marks {
+    if building.has_room(stay.room) { @marks.get(stay) == mark }
+  }
+
+  claim @sources.size == old @sources.size
+
+  sources =
+    @sources.map(source => Source { ..source, spot: moved(source.spot, @building, building) })
+  marks = @marks.filter((stay, _) => building.has_room(stay.room))
+  self = Casebook { ..self, building, sources, marks }
+}
+
+// What was on the roof stays on the roof, and what was indoors stays indoors.
+fn moved(spot: Spot, from: Building, to: Building) -> Spot {
+  level = if spot.level == from.roof() { to.roof() } else { min(spot.level, to.floors) }
+  Spot { level, bay: min(spot.bay, to.bays), row: spot.row }
+}

@@ -1,0 +1,55 @@
+import ./fixtures { march, painted, pump_in, room }
+
+fn inn() -> Casebook {
+  var book = Casebook("Inn", Building { floors: 3, bays: 4 })
+  book.paint(march(1), [room(101), room(307)], :disturbed)
+  book.paint(march(2), [room(101)], :quiet)
+  book.put_source(pump_in(307, 40, off: [2]))
+  book
+}
+
+test "a room has one mark a night, which can be painted over or erased" {
+  var book = inn()
+  book.paint(march(1), [room(101), room(101), room(901)], :empty)
+  book.paint(march(1), [room(307)], none)
+  expect book.marks == painted([(1, 101, :empty), (2, 101, :quiet)])
+  expect book.last_painted_night() == march(2)
+  book.clear_night(march(2))
+  expect book.marks == painted([(1, 101, :empty)])
+}
+
+test "a source is switched for one night at a time" {
+  var book = inn()
+  book.set_active(307, march(1), false)
+  book.set_active(307, march(2), true)
+  expect book.sources == [pump_in(307, 40, off: [1])]
+  book.remove_source(307)
+  expect book.sources.is_empty()
+}
+
+test "a smaller building drops marks, and keeps its sources" {
+  var book = inn()
+  book.put_source(Source { ..pump_in(101, 50), spot: Spot { level: 4, bay: 1, row: :back } })
+  book.rebuild(Building { floors: 2, bays: 3 })
+  expect book.marks == painted([(1, 101, :disturbed), (2, 101, :quiet)])
+  expect book.sources.map(source => source.spot)
+    == [room(205).spot(), Spot { level: 3, bay: 1, row: :back }]
+}
+
+test "a casebook reads back, unless it has a mark outside its building" {
+  text = json.encode(inn())
+  expect json.try_decode<Casebook>(text) == inn()
+  expect json.try_decode<Casebook>(text.replace(`"floor":3`, `"floor":4`)) is none
+}
+
+test "a source is refused outside the building, or past the limit" {
+  var book = inn()
+  expect book.put_source(pump_in(109, 40)) fails Refusal.outside_building
+  for _ in 1..30 {
+    book.put_source(Source { ..pump_in(101, 40), id: book.unused_id() })
+  }
+
+  expect book.put_source(pump_in(101, 40)) fails Refusal.too_many_sources
+  book.put_source(pump_in(307, 60))
+  expect book.sources.size == 30 and book.sources[0].loudness == 60
+}
