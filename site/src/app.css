@@ -1,0 +1,24 @@
+.page { max-width: 100rem; margin-inline: auto; padding: 0 1.25rem 2rem; }
+
+.masthead { display: flex; flex-wrap: wrap; align-items: center; gap: 0.5rem 1rem; padding-block: 0.7rem; }
+h1 { display: flex; align-items: center; gap: 0.5rem; font-size: 1.35rem; }
+
+main { display: grid; grid-template-columns: minmax(0, 1fr) 29rem; gap: 1rem; align-items: start; }
+
+.stage {
+  display: grid;
+  grid-template-columns: minmax(0, 1fr);
+  gap: 0.6rem;
+  padding: 1rem 1.25rem;
+  border-radius: 1rem;
+  background: radial-gradient(120% 70% at 80% 0%, #262c60, #0e1229 70%);
+}
+
+@media (max-width: 72rem) {
+  main { grid-template-columns: minmax(0, 1fr); }
+}
+
+@media (max-width: 44rem) {
+  .page { padding-inline: 0.5rem; }
+  .stage { padding-inline: 0.6rem; }
+}

@@ -1,0 +1,84 @@
+// The hotel as a stack of floor plans, with one night's marks and one candidate's sound on them.
+import ./building { Level, Room, Row, Spot, basement, ground }
+import ./calendar
+import ./evidence { Finding, Stay }
+import ./inquiry
+import ./source { disturbing_level }
+import ./store
+import ./symbols { KindIcon, MarkIcon }
+
+live building = store.book.building
+
+pub view Tower() {
+  <div class="scroller">
+    <div class="tower" role="group" aria-label="Rooms" style.--bays={@building.bays}>
+      for level in reverse basement..=@building.roof() { <Storey level={level}/> }
+    </div>
+  </div>
+}
+
+view Storey(level: Level) {
+  <div class="storey" class.service={level <= ground or level == @building.roof()}>
+    <span class="level-name">{@building.level_name(level)}</span>
+    <div class="slab">
+      for row in Row.all {
+        for bay in 1..=@building.bays { <Cell spot={Spot { level, bay, row }}/> }
+      }
+    </div>
+  </div>
+}
+
+view Cell(spot: Spot) {
+  live decibels = source.level_at(inquiry.suspects, spot, calendar.night)
+
+  <div
+    class="cell"
+    class.corridor={spot.row == :corridor}
+    class.loud={@decibels >= disturbing_level}
+    style.--decibels={@decibels}
+  >
+    if @building.room_at(spot) is some(room) { <RoomTile room={room}/> }
+    <Markers spot={spot}/>
+  </div>
+}
+
+table describe(finding: Finding) -> Str {
+  :explained     => "disturbed, explained"
+  :unexplained   => "disturbed, unexplained"
+  :false_alarm   => "quiet, but should have heard it"
+  :rightly_quiet => "quiet"
+  :no_evidence   => "empty"
+}
+
+view RoomTile(room: Room) {
+  live stay = Stay { night: calendar.night, room }
+  live mark = store.book.marks.get(@stay)
+  live finding = @mark.map(painted => evidence.judge(inquiry.suspects, @stay, painted))
+
+  <button
+    type="button"
+    class="plain room"
+    id="room-{room.number()}"
+    aria-label="Room {room.number()}: {@finding.map(describe) else "not painted"}"
+    data-mark={@mark}
+  >
+    <span class="tag">
+      if @mark is some(mark) { <MarkIcon mark={mark}/> }
+      "{room.number()}"
+    </span>
+    if @finding == :unexplained { <span class="flag">"?"</span> }
+    if @finding == :false_alarm { <span class="flag">"!"</span> }
+  </button>
+}
+
+view Markers(spot: Spot) {
+  for source in store.book.sources if source.is_at(spot) {
+    <span
+      class="marker"
+      class.suspect={inquiry.suspects.any(it => it.id == source.id)}
+      class.off={not source.is_active(calendar.night)}
+    >
+      <KindIcon kind={source.kind}/>
+    </span>
+  }
+}
