@@ -1,6 +1,8 @@
 import icons { Icon }
+import widgets/tooltips
 import ./calendar
 import ./store
+import ./toolbar { Toolbar }
 import ./tower { Tower }
 
 view Page() {
@@ -11,8 +13,10 @@ view Page() {
     <main>
       <section class="stage dark" aria-label="The hotel">
         <h2>"{store.book.hotel} " <small>{calendar.name(calendar.night)}</small></h2>
+        <Toolbar/>
         <Tower/>
       </section>
     </main>
+    <tooltips.Tooltips/>
   </div>
 }

@@ -3,6 +3,7 @@ import ./building { Level, Room, Row, Spot, basement, ground }
 import ./calendar
 import ./evidence { Finding, Stay }
 import ./inquiry
+import ./painting
 import ./source { disturbing_level }
 import ./store
 import ./symbols { KindIcon, MarkIcon }
@@ -50,9 +51,11 @@ table describe(finding: Finding) -> Str {
   :no_evidence   => "empty"
 }
 
+fn is_from_keyboard(click: PointerEvent) -> Bool { click.click_count == 0 }
+
 view RoomTile(room: Room) {
   live stay = Stay { night: calendar.night, room }
-  live mark = store.book.marks.get(@stay)
+  live mark = painting.shown_mark(@stay)
   live finding = @mark.map(painted => evidence.judge(inquiry.suspects, @stay, painted))
 
   <button
@@ -61,6 +64,9 @@ view RoomTile(room: Room) {
     id="room-{room.number()}"
     aria-label="Room {room.number()}: {@finding.map(describe) else "not painted"}"
     data-mark={@mark}
+    on.pointerdown={if event.button == 0 { painting.begin(room) }}
+    on.pointerenter={painting.extend(room)}
+    on.click={if is_from_keyboard(event) { painting.dab(room) }}
   >
     <span class="tag">
       if @mark is some(mark) { <MarkIcon mark={mark}/> }

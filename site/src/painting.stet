@@ -1,0 +1,65 @@
+// The brush, and the stroke that's being made with it. A stroke is saved when the pointer lifts.
+import time { Date }
+import ./building { Room }
+import ./calendar
+import ./evidence { Mark, Stay }
+import ./store
+
+pub table Brush | label: Str  | mark: Mark? | hint: Str {
+  disturbed     | "Disturbed" | :disturbed  | "The guest complained of noise"
+  quiet         | "Quiet"     | :quiet      | "The guest confirmed that they heard nothing"
+  empty         | "Empty"     | :empty      | "Nobody slept there, so it proves nothing"
+  eraser        | "Erase"     | none        | "Nothing is known about the room"
+}
+
+data Stroke { night: Date, mark: Mark?, rooms: List<Room> }
+
+pub var brush = Brush.disturbed
+var stroke: Stroke? = none
+
+pub fn pick(chosen: Brush) { @brush = chosen }
+
+// A stay's mark, including paint that's still wet.
+pub fn shown_mark(stay: Stay) -> Mark? {
+  if @stroke is some(wet) and wet.night == stay.night and wet.rooms.has(stay.room) {
+    return wet.mark
+  }
+
+  store.book.marks.get(stay)
+}
+
+pub fn begin(room: Room) {
+  @stroke = Stroke { night: calendar.night, mark: @brush.mark, rooms: [room] }
+}
+
+pub fn extend(room: Room) {
+  if edit @stroke is some(wet) and not wet.rooms.has(room) { wet.rooms.push(room) }
+}
+
+pub fn finish() {
+  wet = replace(edit @stroke, none) else return
+  store.change(book => book.paint(wet.night, wet.rooms, wet.mark))
+}
+
+pub fn cancel() { @stroke = none }
+
+pub fn dab(room: Room) {
+  begin(room)
+  finish()
+}
+
+// The pointer may lift anywhere, and not just over a room.
+task finish_on_release {
+  loop {
+    await Window.wait_for(["pointerup"])
+    finish()
+  }
+}
+
+// A finger that starts to scroll the page cancels its pointer, and didn't mean to paint.
+task cancel_on_interruption {
+  loop {
+    await Window.wait_for(["pointercancel", "blur", "contextmenu"])
+    cancel()
+  }
+}

@@ -1,0 +1,55 @@
+// The brushes, and the buttons that take paint back.
+import icons { Icon }
+import ./calendar
+import ./painting { Brush }
+import ./store
+import ./symbols { MarkIcon }
+
+pub view Toolbar() {
+  live is_blank = not store.book.marks.any((stay, _) => stay.night == calendar.night)
+
+  <div class="toolbar">
+    <div class="brushes" role="group" aria-label="Brush">
+      for brush in Brush.all { <BrushButton brush={brush}/> }
+    </div>
+    <button class="ghost small" disabled={@is_blank} on.click={clear_night()}>"Clear night"</button>
+    <button
+      class="ghost icon"
+      aria-label="Undo"
+      data-tip="Undo"
+      disabled={not store.can_undo}
+      on.click={store.undo_change()}
+    >
+      <Icon name={icons.undo_2}/>
+    </button>
+    <button
+      class="ghost icon"
+      aria-label="Redo"
+      data-tip="Redo"
+      disabled={not store.can_redo}
+      on.click={store.redo_change()}
+    >
+      <Icon name={icons.redo_2}/>
+    </button>
+  </div>
+}
+
+fn clear_night() {
+  night = calendar.night
+  store.change(book => book.clear_night(night))
+}
+
+view BrushButton(brush: Brush) {
+  <button
+    class="plain brush"
+    data-mark={brush.mark}
+    data-tip={brush.hint}
+    aria-pressed={painting.brush == brush}
+    on.click={painting.pick(brush)}
+  >
+    <span class="swatch">
+      if brush.mark is some(mark) { <MarkIcon mark={mark}/> } else { <Icon name={icons.eraser}/> }
+    </span>
+    {brush.label}
+  </button>
+}
