@@ -24,3 +24,18 @@ html, body { background: light-dark(#f4f1ea, #090c18); }
   box-shadow: 0 0 0 1.5px #10142b;
   font: 800 11px/1 var(--font-sans);
 }
+
+.panel {
+  display: grid;
+  grid-template-columns: minmax(0, 1fr);
+  gap: 0.75rem;
+  padding: 1rem 1.25rem 1.25rem;
+  border: 1px solid light-dark(#e4dfd3, #232945);
+  border-radius: 1rem;
+  background: var(--background);
+}
+
+.panel > header { display: flex; align-items: start; justify-content: space-between; gap: 1rem; }
+.panel > header > button { flex: none; }
+.panel hgroup p { font-size: 0.85rem; }
+h2 { font: 700 1.25rem/1.25 var(--font-heading); overflow-wrap: anywhere; }

@@ -1,9 +1,11 @@
 import icons { Icon }
 import widgets/tooltips
 import ./calendar
+import ./schedule { Schedule }
 import ./store
 import ./toolbar { Toolbar }
 import ./tower { Tower }
+import ./week { Week }
 
 view Page() {
   <div class="page">
@@ -13,9 +15,11 @@ view Page() {
     <main>
       <section class="stage dark" aria-label="The hotel">
         <h2>"{store.book.hotel} " <small>{calendar.name(calendar.night)}</small></h2>
+        <Week/>
         <Toolbar/>
         <Tower/>
       </section>
+      <Schedule/>
     </main>
     <tooltips.Tooltips/>
   </div>

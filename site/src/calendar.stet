@@ -1,11 +1,32 @@
-// Which night the page is showing.
+// Which night the page is showing, and the week that it's in.
 import locale
 import time { Date }
 import ./clock
 import ./store
 
-pub var night = store.book.last_painted_night() else clock.tonight
+pub var night = opening_night()
+
+// Weeks are counted back from tonight, so the latest one always ends with it.
+pub live week = {
+  days_left = (clock.tonight.day_number() - @night.day_number()).floor_mod(7)
+  List.filled_by(7, at => days_left + at - 6).filter_map(days => @night.plus_days(days))
+}
+
+// A casebook from another time zone may have marks after tonight, which have to stay in reach.
+pub live latest_night = max(clock.tonight, opening_night())
+
+fn opening_night() -> Date { store.book.last_painted_night() else clock.tonight }
+
+pub fn show(date: Date) { @night = date }
+
+pub fn step(days: Int) {
+  @night = min(@night.plus_days(days) else return, @latest_night)
+}
 
 pub fn name(date: Date) -> Text {
   "{locale.date(date, :short_weekday)}, {locale.date(date, :month_and_day)}"
+}
+
+pub fn short_name(date: Date) -> Text {
+  if date == clock.tonight { "Tonight" } else { "{locale.date(date, :short_weekday)} {date.day}" }
 }

@@ -53,7 +53,13 @@ pub fn Casebook.count_on(self, night: Date, wanted: Mark) -> Int {
   @marks.count((stay, mark) => mark == wanted and stay.night == night)
 }
 
+pub fn Casebook.is_painted(self, night: Date) -> Bool {
+  @marks.any((stay, _) => stay.night == night)
+}
+
 pub fn Casebook.last_painted_night(self) -> Date? { @marks.map((stay, _) => stay.night).max() }
+
+pub fn Casebook.source(self, id: Int) -> Source? { @sources.first_where(source => source.id == id) }
 
 pub fn Casebook.unused_id(self) -> Int {
   claim every source in @sources { source.id != result }

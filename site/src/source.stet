@@ -1,6 +1,6 @@
 // The machines and spaces that might be making the noise, and where they can be heard.
 import time { Date }
-import ./building { Room, Spot }
+import ./building { Building, Room, Spot }
 import ./sound { Power, Route }
 
 // A sound of this many decibels disturbs an ordinary sleeper.
@@ -37,6 +37,10 @@ pub data Source {
 }
 
 pub fn Source.is_active(self, night: Date) -> Bool { not @nights_off.has(night) }
+
+pub fn Source.whereabouts(self, building: Building) -> Text {
+  if @kind.is_shaft { "Every level" } else { building.level_name(@spot.level) }
+}
 
 // Where its sound starts from, on the way to `target`.
 fn Source.origin(self, target: Spot) -> Spot {

@@ -6,13 +6,17 @@ import ./store
 import ./symbols { MarkIcon }
 
 pub view Toolbar() {
-  live is_blank = not store.book.marks.any((stay, _) => stay.night == calendar.night)
-
   <div class="toolbar">
     <div class="brushes" role="group" aria-label="Brush">
       for brush in Brush.all { <BrushButton brush={brush}/> }
     </div>
-    <button class="ghost small" disabled={@is_blank} on.click={clear_night()}>"Clear night"</button>
+    <button
+      class="ghost small"
+      disabled={not store.book.is_painted(calendar.night)}
+      on.click={clear_night()}
+    >
+      "Clear night"
+    </button>
     <button
       class="ghost icon"
       aria-label="Undo"

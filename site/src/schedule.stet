@@ -1,0 +1,69 @@
+// The table of which sources were active on each night of the week that's showing.
+import fields
+import time { Date }
+import extra/data_table { Query }
+import ./calendar
+import ./casebook { max_sources }
+import ./source { Source }
+import ./store
+import ./symbols { KindIcon }
+
+data Line { id: Int }
+Line is fields.Fields
+
+pub view Schedule() {
+  live lines = store.book.sources.map(source => Line { id: source.id })
+  live columns = [data_table.column("source", "Source", has_data: false)]
+    + calendar.week.map(night => night_column(night))
+  live table =
+    data_table.table(@lines, line => "{line.id}", @columns, Query { page_size: max_sources })
+
+  <section class="panel schedule">
+    <header>
+      <hgroup>
+        <h2>"What was running?"</h2>
+        <p>"Untick the nights when a source was off. It can't explain any complaint from then."</p>
+      </hgroup>
+    </header>
+    <data_table.Table
+      table={@table}
+      label="Sources and their active nights"
+      empty="Add each elevator, pump or bar that you suspect."
+      cards={false}
+      class="pin-first"
+    >
+      view cell(line, field) {
+        source = store.book.source(line.id) else return
+        if Date.parse(field) is some(night) {
+          <Switch source={source} night={night}/>
+        } else {
+          <Name source={source}/>
+        }
+      }
+    </data_table.Table>
+  </section>
+}
+
+fn night_column(night: Date) -> data_table.Column {
+  cell_class: HtmlName? = if night == calendar.night { "shown-night" } else { none }
+  data_table.column("{night}", calendar.short_name(night), cell_class: cell_class, has_data: false)
+}
+
+view Name(source: Source) {
+  <span class="source">
+    <KindIcon kind={source.kind}/>
+    <span>
+      <strong>{source.name}</strong>
+      <small>"{source.whereabouts(store.book.building)} · {source.loudness} dB"</small>
+    </span>
+  </span>
+}
+
+view Switch(source: Source, night: Date) {
+  <input
+    type="checkbox"
+    aria-label="{source.name} active on {calendar.name(night)}"
+    checked={source.is_active(night)}
+    on.change={store.change(book => book.set_active(source.id, night, checked))}
+  />
+}

@@ -1,0 +1,36 @@
+import test_tabs { css, open_tab, wait }
+import ./steps { rooms_marked, tile }
+
+with test_tabs
+
+test "the week counts each night's complaints, and shows the night that's picked" {
+  tab = open_tab("/")
+  expect tab.texts(css(".night strong")).join(", ")
+    == "Tue 23, Wed 24, Thu 25, Fri 26, Sat 27, Sun 28, Tonight"
+  expect tab.texts(css(".night small")) == [
+    "4 disturbed", "5 disturbed", "3 disturbed", "5 disturbed", "7 disturbed", "10 disturbed",
+    "not painted",
+  ]
+  tab.click("Thu, Feb 25: 3 disturbed")
+  expect rooms_marked(tab, :disturbed) == "101 103 203"
+  expect rooms_marked(tab, :empty) == "104 105 416 417"
+}
+
+test "an earlier week can be painted, but no night after tonight" {
+  tab = open_tab("/")
+  expect tab.is_disabled("Later week")
+  tab.click("Earlier week")
+  tab.click(tile(502))
+  expect tab.is_visible("Sun, Feb 21: 1 disturbed")
+  tab.click("Later week")
+  expect tab.is_visible("Room 502: not painted") and tab.is_disabled("Later week")
+}
+
+test "tonight lasts until six in the morning" {
+  tab = open_tab("/")
+  wait(20h + 55m)
+  expect tab.name_of(css(".night:nth-child(8)")) == "Mon, Mar 1: not painted"
+  wait(10m)
+  expect tab.name_of(css(".night:nth-child(8)")) == "Tue, Mar 2: not painted"
+  expect tab.is_visible("Sun, Feb 28: 10 disturbed")
+}
