@@ -3,7 +3,8 @@
 .masthead { display: flex; flex-wrap: wrap; align-items: center; gap: 0.5rem 1rem; padding-block: 0.7rem; }
 h1 { display: flex; align-items: center; gap: 0.5rem; font-size: 1.35rem; }
 
-main { display: grid; grid-template-columns: minmax(0, 1fr) 29rem; gap: 1rem; align-items: start; }
+main { display: grid; grid-template-columns: minmax(0, 1fr) 29rem; grid-template-rows: auto 1fr; gap: 1rem; align-items: start; }
+.findings { display: grid; grid-template-columns: minmax(0, 1fr); grid-row: span 2; gap: 1rem; }
 
 .stage {
   display: grid;
@@ -13,6 +14,8 @@ main { display: grid; grid-template-columns: minmax(0, 1fr) 29rem; gap: 1rem; al
   border-radius: 1rem;
   background: radial-gradient(120% 70% at 80% 0%, #262c60, #0e1229 70%);
 }
+
+.stage h2 small { margin-left: 0.25rem; color: var(--muted-foreground); font: 0.85rem var(--font-sans); }
 
 @media (max-width: 72rem) {
   main { grid-template-columns: minmax(0, 1fr); }

@@ -3,8 +3,10 @@ import widgets/tooltips
 import ./calendar
 import ./schedule { Schedule }
 import ./store
+import ./suspects { Suspects }
 import ./toolbar { Toolbar }
 import ./tower { Tower }
+import ./verdict { Verdict }
 import ./week { Week }
 
 view Page() {
@@ -13,14 +15,22 @@ view Page() {
       <h1><Icon name={icons.audio_waveform}/>"Hotel Noise Finder"</h1>
     </header>
     <main>
-      <section class="stage dark" aria-label="The hotel">
-        <h2>"{store.book.hotel} " <small>{calendar.name(calendar.night)}</small></h2>
-        <Week/>
-        <Toolbar/>
-        <Tower/>
-      </section>
+      <Stage/>
+      <div class="findings">
+        <Verdict/>
+        <Suspects/>
+      </div>
       <Schedule/>
     </main>
     <tooltips.Tooltips/>
   </div>
+}
+
+view Stage() {
+  <section class="stage dark" aria-label="The hotel">
+    <h2>"{store.book.hotel} " <small>"on the night of {calendar.name(calendar.night)}"</small></h2>
+    <Week/>
+    <Toolbar/>
+    <Tower/>
+  </section>
 }

@@ -1,9 +1,66 @@
 // What the page tests share. Their clock starts on the morning of Monday, March 1, 2027.
-import test_tabs { BrowserTab, css }
+import json
+import test_tabs { BrowserTab, css, open_blank_tab }
+import time { Date }
+import ./building { Building, Spot }
+import ./casebook { Casebook }
 import ./evidence { Mark }
+import ./fixtures { room }
+import ./source { Source }
 
 pub fn tile(number: Int) -> Text { css("#room-{number}") }
 
 pub fn rooms_marked(tab: BrowserTab, mark: Mark) -> Text {
   tab.texts(css(".room[data-mark={mark.name}] .tag")).sorted().join(" ")
 }
+
+pub fn loud_rooms(tab: BrowserTab) -> Text { tab.texts(css(".loud .tag")).sorted().join(" ") }
+
+pub fn february(day: Int) -> Date { Date.of(2027, 2, day) else panic("not a day in February") }
+
+// A case that's small enough to work out by hand. The pump gives 35 dB to 101 and 102, and 31 dB to
+// 103 and 104, and was off on the 27th. The bar gives 32 dB to 111, and the fan disturbs nobody.
+pub fn inn() -> Casebook {
+  var book = Casebook("The Inn", Building { floors: 2, bays: 6 })
+  book.put_source(Source {
+    id: 1,
+    name: "Pump",
+    kind: :pump,
+    spot: Spot { level: 1, bay: 1, row: :corridor },
+    loudness: 40,
+  })
+
+  book.put_source(Source {
+    id: 2,
+    name: "Bar",
+    kind: :bar,
+    spot: Spot { level: 0, bay: 6, row: :front },
+    loudness: 40,
+  })
+
+  book.put_source(Source {
+    id: 3,
+    name: "Fan",
+    kind: :fan,
+    spot: Spot { level: 3, bay: 4, row: :front },
+    loudness: 34,
+  })
+
+  book.set_active(1, february(27), false)
+  book.paint(february(27), [room(101)], :disturbed)
+  book.paint(february(27), [room(206)], :quiet)
+  book.paint(february(27), [room(108)], :empty)
+  book.paint(february(28), [101, 102, 111, 212].map(room), :disturbed)
+  book.paint(february(28), [103, 107, 206].map(room), :quiet)
+  book.paint(february(28), [room(108)], :empty)
+  book
+}
+
+pub fn open_case(book: Casebook) -> BrowserTab {
+  tab = open_blank_tab()
+  tab.store(:local, "casebook", json.encode(book))
+  tab.visit("/")
+  tab
+}
+
+pub fn open_inn() -> BrowserTab { open_case(inn()) }

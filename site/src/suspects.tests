@@ -1,0 +1,56 @@
+import test_tabs { BrowserTab, css }
+import ./source { Source }
+import ./steps { inn, loud_rooms, open_case, open_inn, tile }
+
+with test_tabs
+
+fn rows(tab: BrowserTab) -> List<Text> {
+  tab.texts(css(".suspects td")).chunks(5).map(cells => cells.join(" | "))
+}
+
+test "the ranking has each candidate's fit and counts" {
+  tab = open_inn()
+  singles: List<Text> = ["Pump | 33% | 2 | 3 | 1", "Bar | 20% | 1 | 4 | 0", "Fan | 0% | 0 | 5 | 0"]
+  expect rows(tab) == ["Pump + Bar | 50% | 3 | 2 | 1"] + singles
+  tab.click("Singles")
+  expect rows(tab) == singles
+  tab.click("All pairs")
+  expect rows(tab) == [
+    "Pump + Bar | 50% | 3 | 2 | 1",
+    "Pump + Fan | 33% | 2 | 3 | 1",
+    "Bar + Fan | 20% | 1 | 4 | 0",
+  ]
+}
+
+test "picking a candidate shows its verdict and its sound" {
+  tab = open_inn()
+  expect tab.texts(css(".verdict :is(h2, p)"))
+    == ["Best explanation", "Pump + Bar", "50% fit", "3 explained + 2 unexplained = 5 complaints"]
+  expect loud_rooms(tab) == "101 102 103 104 111"
+  tab.click(css(".row-link", text: "Bar"))
+  expect tab.texts(css(".sum")) == ["1 explained + 4 unexplained = 5 complaints"]
+  expect loud_rooms(tab) == "111"
+  tab.click("Back to the best")
+  expect tab.texts(css(".verdict h2")) == ["Pump + Bar"]
+  tab.click("Sat, Feb 27: 1 disturbed")
+  expect loud_rooms(tab) == "111"
+}
+
+test "an empty room in earshot changes nothing, and a quiet one counts against the source" {
+  tab = open_inn()
+  before = rows(tab)
+  tab.click("Empty")
+  tab.click(tile(104))
+  expect rows(tab) == before
+  tab.click("Quiet")
+  tab.click(tile(104))
+  expect rows(tab)[0] == "Pump + Bar | 42% | 3 | 2 | 2"
+  expect tab.has_text(css(".doubt"), "Even this fits poorly.")
+}
+
+test "the verdict says so when the evidence can't tell two candidates apart" {
+  var book = inn()
+  book.put_source(Source { ..book.sources[1], id: 4, name: "Kitchen" })
+  expect open_case(book).texts(css(".doubt"))
+    == ["Pump + Kitchen fits just as well. Paint more rooms to tell them apart."]
+}

@@ -1,0 +1,62 @@
+// What the evidence says about the candidate that's showing.
+import ./inquiry
+import ./ranking { Candidate }
+
+// Under this percentage, a candidate gets more wrong than right.
+const weak_fit = 50
+
+pub view Verdict() {
+  <section class="panel verdict" aria-label="Verdict">
+    if inquiry.complaints == 0 {
+      <h2>"No complaints yet"</h2>
+      <p class="muted">"Pick a night, and paint the rooms whose guests were disturbed."</p>
+    } else if inquiry.candidate is some(candidate) {
+      <Summary candidate={candidate}/>
+    } else {
+      <h2>"No suspects yet"</h2>
+      <p class="muted">
+        "Add the machines and spaces that could explain {inquiry.complaints.with_noun("complaint", "complaints")}."
+      </p>
+    }
+  </section>
+}
+
+view Summary(candidate: Candidate) {
+  live tally = candidate.tally
+  live is_leader = inquiry.leader?.ids() == candidate.ids()
+
+  <header>
+    <div>
+      <p class="standing">
+        if @is_leader {
+          "Best explanation"
+        } else if inquiry.leader is none {
+          "No suspect explains anything"
+        } else {
+          "Your pick · "
+          <button class="link" on.click={inquiry.follow_leader()}>"Back to the best"</button>
+        }
+      </p>
+      <h2>{candidate.name()}</h2>
+    </div>
+    <p class="dial" style.--fit="{@tally.fit()}%"><strong>"{@tally.fit()}%"</strong>" fit"</p>
+  </header>
+  <p class="sum">
+    <strong>"{@tally.explained}"</strong>" explained + "
+    <strong>"{@tally.unexplained}"</strong>
+    " unexplained = {inquiry.complaints.with_noun("complaint", "complaints")}"
+  </p>
+  if @is_leader { <Doubts leader={candidate}/> }
+}
+
+view Doubts(leader: Candidate) {
+  live rival = inquiry.shortlist.first_where(
+    it => it.ids() != leader.ids() and it.tally.fit() == leader.tally.fit()
+  )
+
+  if leader.tally.fit() < weak_fit {
+    <p class="doubt">"Even this fits poorly. A source may be missing, or in the wrong place."</p>
+  } else if @rival is some(rival) {
+    <p class="doubt">"{rival.name()} fits just as well. Paint more rooms to tell them apart."</p>
+  }
+}
