@@ -1,6 +1,9 @@
 import icons { Icon }
 import widgets/tooltips
 import ./calendar
+import ./inquiry
+import ./loose_ends { LooseEnds }
+import ./readout { Readout }
 import ./schedule { Schedule }
 import ./store
 import ./suspects { Suspects }
@@ -19,6 +22,7 @@ view Page() {
       <div class="findings">
         <Verdict/>
         <Suspects/>
+        if inquiry.complaints > 0 { <LooseEnds/> }
       </div>
       <Schedule/>
     </main>
@@ -32,5 +36,6 @@ view Stage() {
     <Week/>
     <Toolbar/>
     <Tower/>
+    <Readout/>
   </section>
 }

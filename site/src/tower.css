@@ -65,7 +65,7 @@
 }
 
 .room:hover { background: #fff3; }
-.room:focus-visible { z-index: 1; outline: 2px solid white; outline-offset: 0; }
+.room:focus { z-index: 1; outline: 2px solid white; outline-offset: 0; }
 
 .tag {
   display: flex;

@@ -4,6 +4,7 @@ import ./calendar
 import ./evidence { Finding, Stay }
 import ./inquiry
 import ./painting
+import ./readout
 import ./source { disturbing_level }
 import ./store
 import ./symbols { KindIcon, MarkIcon }
@@ -65,7 +66,11 @@ view RoomTile(room: Room) {
     aria-label="Room {room.number()}: {@finding.map(describe) else "not painted"}"
     data-mark={@mark}
     on.pointerdown={if event.button == 0 { painting.begin(room) }}
-    on.pointerenter={painting.extend(room)}
+    on.pointerenter={
+      painting.extend(room)
+      readout.point_at(room)
+    }
+    on.focus={readout.point_at(room)}
     on.click={if is_from_keyboard(event) { painting.dab(room) }}
   >
     <span class="tag">

@@ -1,0 +1,32 @@
+import test_tabs { css }
+import ./steps { open_inn, tile }
+
+with test_tabs
+
+test "each unexplained complaint and false alarm is listed, with its reason" {
+  tab = open_inn()
+  expect tab.texts(css(".unexplained :is(.date, button, small)")) == [
+    "Sun, Feb 28",
+    "212",
+    "Out of earshot",
+    "Sat, Feb 27",
+    "101",
+    "Pump was off, and Bar was out of earshot",
+  ]
+  expect tab.texts(css(".false-alarms :is(.date, button)")) == ["Sun, Feb 28", "103"]
+  expect tab.texts(css(".room:has(.flag) span")) == ["212", "?", "103", "!"]
+  tab.click(css(".row-link", text: "Bar"))
+  expect tab.texts(css(".unexplained button")) == ["101", "102", "212", "101"]
+  expect tab.count(css(".false-alarms")) == 0
+}
+
+test "a loose end leads to its room and its night" {
+  tab = open_inn()
+  tab.click("Show 101 on Sat, Feb 27")
+  expect tab.is_focused("Room 101: disturbed, unexplained")
+  tab.click("Erase")
+  tab.click(tile(101))
+  tab.click("Show 212 on Sun, Feb 28")
+  tab.click(tile(212))
+  expect tab.is_visible("Every complaint is explained.")
+}
