@@ -5,6 +5,7 @@ import ./inquiry
 import ./loose_ends { LooseEnds }
 import ./readout { Readout }
 import ./schedule { Schedule }
+import ./sleepers { LightSleepers }
 import ./store
 import ./suspects { Suspects }
 import ./toolbar { Toolbar }
@@ -23,6 +24,7 @@ view Page() {
         <Verdict/>
         <Suspects/>
         if inquiry.complaints > 0 { <LooseEnds/> }
+        <LightSleepers/>
       </div>
       <Schedule/>
     </main>

@@ -1,0 +1,54 @@
+// Which rooms to give light sleepers.
+import time { Date }
+import ./building { Room }
+import ./casebook { Casebook }
+import ./evidence { Stay }
+import ./sound
+import ./source { level_at, total_power, would_disturb }
+
+// A sound of this many decibels wakes a light sleeper.
+pub const waking_level = 25
+
+pub data Refuge { room: Room, decibels: Int, quiet_nights: Int }
+
+// `unexplained` has the complaints whose cause is unknown, so the rooms round them are in doubt.
+// Every source that's active tonight counts, and not just those that fit the complaints.
+fn is_refuge(room: Room, book: Casebook, tonight: Date, unexplained: [Stay]) -> Bool {
+  total_power(book.sources, room.spot(), tonight) < sound.power(waking_level)
+    and book.marks.get(Stay { night: tonight, room }) != :quiet
+    and not unexplained.any(stay => stay.room.is_near(room))
+    and not book.marks.any((stay, mark) => mark == :disturbed and stay.room == room)
+}
+
+fn refuge(room: Room, book: Casebook, tonight: Date) -> Refuge {
+  Refuge {
+    room,
+    decibels: level_at(book.sources, room.spot(), tonight),
+    quiet_nights: book.marks.count((stay, mark) => mark == :quiet and stay.room == room),
+  }
+}
+
+// A guest's word is worth more than the model's, so the rooms with most quiet nights come first.
+pub fn find(book: Casebook, tonight: Date, unexplained: [Stay]) -> List<Refuge> {
+  claim every it in result {
+    total_power(book.sources, it.room.spot(), tonight) < sound.power(waking_level)
+  }
+
+  claim every it in result {
+    it.quiet_nights == book.marks.count((stay, mark) => mark == :quiet and stay.room == it.room)
+  }
+
+  claim every at in 1..result.size { result[at - 1].quiet_nights >= result[at].quiet_nights }
+
+  // Nobody is sent where another guest has complained, or is known to be sleeping tonight.
+  claim every it in result {
+    every stay, mark in book.marks {
+      stay.room != it.room or mark == :empty or (mark == :quiet and stay.night != tonight)
+    }
+  }
+
+  rooms = book.building.rooms().filter(room => is_refuge(room, book, tonight, unexplained))
+  var refuges = rooms.map(room => refuge(room, book, tonight))
+  refuges.sort_by(it => (-it.quiet_nights, it.decibels))
+  refuges
+}
