@@ -39,3 +39,5 @@ html, body { background: light-dark(#f4f1ea, #090c18); }
 .panel > header > button { flex: none; }
 .panel hgroup p { font-size: 0.85rem; }
 h2 { font: 700 1.25rem/1.25 var(--font-heading); overflow-wrap: anywhere; }
+
+.fields { display: grid; grid-auto-flow: column; grid-auto-columns: minmax(0, 1fr); align-items: start; gap: 0.6rem; }

@@ -1,11 +1,13 @@
 import icons { Icon }
 import widgets/tooltips
 import ./calendar
+import ./drafting
 import ./inquiry
 import ./loose_ends { LooseEnds }
 import ./readout { Readout }
 import ./schedule { Schedule }
 import ./sleepers { LightSleepers }
+import ./source_form { SourceForm }
 import ./store
 import ./suspects { Suspects }
 import ./toolbar { Toolbar }
@@ -21,10 +23,14 @@ view Page() {
     <main>
       <Stage/>
       <div class="findings">
-        <Verdict/>
-        <Suspects/>
-        if inquiry.complaints > 0 { <LooseEnds/> }
-        <LightSleepers/>
+        if drafting.draft is some(draft) {
+          <SourceForm key={draft.id} draft={draft}/>
+        } else {
+          <Verdict/>
+          <Suspects/>
+          if inquiry.complaints > 0 { <LooseEnds/> }
+          <LightSleepers/>
+        }
       </div>
       <Schedule/>
     </main>

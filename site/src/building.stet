@@ -13,9 +13,9 @@ pub type Bay = Int where 1 <= it <= max_bays, "Enter a number from 1 to 20."
 pub type Level = Int where basement <= it <= max_floors + 1
 
 pub table Row | label: Str {
-  back        | "Courtyard side"
+  back        | "Courtyard"
   corridor    | "Corridor"
-  front       | "Street side"
+  front       | "Street"
 }
 
 pub data Spot { level: Level, bay: Bay, row: Row }

@@ -2,7 +2,7 @@
 import time { Date }
 import ./building { Room }
 import ./calendar
-import ./inquiry
+import ./drafting
 import ./sound { Route }
 import ./source { Source, disturbing_level, level_at }
 import ./store
@@ -21,9 +21,9 @@ pub view Readout() {
   <p class="readout">
     if @pointed is some(room) and store.book.building.has_room(room) {
       <strong>
-        "{room.number()} gets {level_at(inquiry.suspects, room.spot(), calendar.night)} dB."
+        "{room.number()} gets {level_at(drafting.sounding, room.spot(), calendar.night)} dB."
       </strong>
-      for source in inquiry.suspects { " {journey(source, room, calendar.night)}" }
+      for source in drafting.sounding { " {journey(source, room, calendar.night)}" }
     } else {
       "Click or drag over rooms to paint them. Point at one to see how the sound gets there."
     }

@@ -1,5 +1,7 @@
-.source { display: flex; align-items: center; gap: 0.6rem; text-align: start; line-height: 1.3; }
+.source { display: flex; align-items: center; gap: 0.6rem; width: 100%; text-align: start; line-height: 1.3; }
 .source strong { display: block; max-width: 11rem; overflow: hidden; text-overflow: ellipsis; }
+.source:hover strong { text-decoration: underline; }
+.pencil { margin-left: auto; color: var(--muted-foreground); font-size: 0.75rem; }
 .source small { display: block; color: var(--muted-foreground); }
 
 .schedule :global(:is(th, td):not(:first-child)) { padding-inline: 0.4rem; text-align: center; }

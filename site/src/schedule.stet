@@ -1,9 +1,11 @@
 // The table of which sources were active on each night of the week that's showing.
 import fields
+import icons { Icon }
 import time { Date }
 import extra/data_table { Query }
 import ./calendar
 import ./casebook { max_sources }
+import ./drafting
 import ./source { Source }
 import ./store
 import ./symbols { KindIcon }
@@ -24,6 +26,9 @@ pub view Schedule() {
         <h2>"What was running?"</h2>
         <p>"Untick the nights when a source was off. It can't explain any complaint from then."</p>
       </hgroup>
+      <button disabled={drafting.is_open} on.click={drafting.start_new()}>
+        <Icon name={icons.plus}/>"Add a source"
+      </button>
     </header>
     <data_table.Table
       table={@table}
@@ -50,13 +55,19 @@ fn night_column(night: Date) -> data_table.Column {
 }
 
 view Name(source: Source) {
-  <span class="source">
+  <button
+    class="plain source"
+    aria-label="Change {source.name}"
+    disabled={drafting.is_open}
+    on.click={drafting.start_from(source)}
+  >
     <KindIcon kind={source.kind}/>
     <span>
       <strong>{source.name}</strong>
       <small>"{source.whereabouts(store.book.building)} · {source.loudness} dB"</small>
     </span>
-  </span>
+    <span class="pencil"><Icon name={icons.pencil}/></span>
+  </button>
 }
 
 view Switch(source: Source, night: Date) {

@@ -105,6 +105,21 @@
 .marker.suspect { border-color: #3b2300; background: #fff3c9; color: #3b2300; box-shadow: 0 0 14px 4px var(--sound); }
 .marker.off { border: 1px dashed #7883ad; background: #141a33; color: #7883ad; box-shadow: none; }
 
+/* A shaft hangs from each slab, and its lower end is hidden behind the next. */
+.marker.shaft::after {
+  content: "";
+  position: absolute;
+  top: 100%;
+  width: 9px;
+  height: 56px;
+  border-inline: 1px dashed #c3ccf27a;
+  pointer-events: none;
+}
+
+.placing :is(.cell, .room) { cursor: copy; }
+.placing .cell:hover { box-shadow: inset 0 0 0 2px white; }
+.placing .marker { pointer-events: none; }
+
 @media (prefers-reduced-motion: reduce) {
   .cell.loud::before { animation: none; }
 }

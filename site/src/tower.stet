@@ -1,11 +1,11 @@
 // The hotel as a stack of floor plans, with one night's marks and one candidate's sound on them.
 import ./building { Level, Room, Row, Spot, basement, ground }
 import ./calendar
+import ./drafting
 import ./evidence { Finding, Stay }
-import ./inquiry
 import ./painting
 import ./readout
-import ./source { disturbing_level }
+import ./source { Source, disturbing_level }
 import ./store
 import ./symbols { KindIcon, MarkIcon }
 
@@ -13,7 +13,13 @@ live building = store.book.building
 
 pub view Tower() {
   <div class="scroller">
-    <div class="tower" role="group" aria-label="Rooms" style.--bays={@building.bays}>
+    <div
+      class="tower"
+      class.placing={drafting.is_open}
+      role="group"
+      aria-label="Rooms"
+      style.--bays={@building.bays}
+    >
       for level in reverse basement..=@building.roof() { <Storey level={level}/> }
     </div>
   </div>
@@ -31,13 +37,14 @@ view Storey(level: Level) {
 }
 
 view Cell(spot: Spot) {
-  live decibels = source.level_at(inquiry.suspects, spot, calendar.night)
+  live decibels = source.level_at(drafting.sounding, spot, calendar.night)
 
   <div
     class="cell"
     class.corridor={spot.row == :corridor}
     class.loud={@decibels >= disturbing_level}
     style.--decibels={@decibels}
+    on.click={drafting.change(draft => draft.spot = spot)}
   >
     if @building.room_at(spot) is some(room) { <RoomTile room={room}/> }
     <Markers spot={spot}/>
@@ -57,7 +64,7 @@ fn is_from_keyboard(click: PointerEvent) -> Bool { click.click_count == 0 }
 view RoomTile(room: Room) {
   live stay = Stay { night: calendar.night, room }
   live mark = painting.shown_mark(@stay)
-  live finding = @mark.map(painted => evidence.judge(inquiry.suspects, @stay, painted))
+  live finding = @mark.map(painted => evidence.judge(drafting.sounding, @stay, painted))
 
   <button
     type="button"
@@ -65,13 +72,13 @@ view RoomTile(room: Room) {
     id="room-{room.number()}"
     aria-label="Room {room.number()}: {@finding.map(describe) else "not painted"}"
     data-mark={@mark}
-    on.pointerdown={if event.button == 0 { painting.begin(room) }}
+    on.pointerdown={if event.button == 0 and not drafting.is_open { painting.begin(room) }}
     on.pointerenter={
       painting.extend(room)
       readout.point_at(room)
     }
     on.focus={readout.point_at(room)}
-    on.click={if is_from_keyboard(event) { painting.dab(room) }}
+    on.click={if is_from_keyboard(event) and not drafting.is_open { painting.dab(room) }}
   >
     <span class="tag">
       if @mark is some(mark) { <MarkIcon mark={mark}/> }
@@ -83,13 +90,30 @@ view RoomTile(room: Room) {
 }
 
 view Markers(spot: Spot) {
-  for source in store.book.sources if source.is_at(spot) {
-    <span
-      class="marker"
-      class.suspect={inquiry.suspects.any(it => it.id == source.id)}
-      class.off={not source.is_active(calendar.night)}
-    >
-      <KindIcon kind={source.kind}/>
-    </span>
+  for source in store.book.sources if source.is_at(spot) and drafting.preview?.id != source.id {
+    <Marker source={source} spot={spot}/>
   }
+  if drafting.preview is some(source) and source.is_at(spot) {
+    <Marker source={source} spot={spot}/>
+  }
+}
+
+// The keyboard reaches each source through the schedule, so its markers aren't stops for Tab.
+view Marker(source: Source, spot: Spot) {
+  <button
+    type="button"
+    class="plain marker"
+    class.suspect={drafting.sounding.any(it => it.id == source.id)}
+    class.off={not source.is_active(calendar.night)}
+    class.shaft={source.kind.is_shaft and spot.level != basement}
+    tabindex="-1"
+    aria-label="{source.name}, {@building.level_name(spot.level)}"
+    data-tip={source.name}
+    on.click={
+      event.stop_propagation()
+      drafting.start_from(source)
+    }
+  >
+    <KindIcon kind={source.kind}/>
+  </button>
 }

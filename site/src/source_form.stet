@@ -1,0 +1,119 @@
+// The form for a source. It stands beside the hotel, which shows the sound as the form changes.
+import ./building { Bay, Room, Row, basement }
+import ./casebook { Refusal, max_sources }
+import ./drafting { Draft }
+import ./evidence
+import ./source { Kind, max_loudness, min_loudness }
+import ./store
+
+pub view SourceForm(draft: Draft) {
+  var refusal: Refusal? = none
+
+  <form class="panel" aria-label="Source" on.submit={drafting.save() catch e { @refusal = e }}>
+    <hgroup>
+      <h2>
+        if draft.id is none { "Add a source" } else { "Change a source" }
+      </h2>
+      <p>"Click anywhere in the hotel to put it there."</p>
+    </hgroup>
+    <NameFields draft={draft}/>
+    <PlaceFields draft={draft}/>
+    <LoudnessField draft={draft}/>
+    <Trial/>
+    if @refusal is some(refusal) {
+      <p class="alert danger" role="alert">{explain(refusal)}</p>
+    }
+    <div class="row">
+      <button class="primary">"Save source"</button>
+      <button type="button" on.click={drafting.close()}>"Cancel"</button>
+      if draft.id is not none {
+        <button type="button" class="ghost danger end" on.click={drafting.remove()}>
+          "Remove"
+        </button>
+      }
+    </div>
+  </form>
+}
+
+fn explain(refusal: Refusal) -> Text {
+  match refusal {
+    :too_many_sources => "A hotel can have up to {max_sources} sources. Remove one first."
+    :outside_building => "That spot is no longer in the hotel. Click on another."
+  }
+}
+
+view NameFields(draft: Draft) {
+  <div class="fields">
+    <label>
+      "Kind"
+      <select autofocus value={draft.kind} on.change={drafting.change(it => it.set_kind(value))}>
+        for kind in Kind.all { <option value={kind.name}>{kind.label}</option> }
+      </select>
+    </label>
+    <label>
+      "Name"
+      <input
+        maxlength="60"
+        placeholder={draft.kind.label}
+        value={draft.name}
+        on.input={drafting.change(it => it.name = value)}
+      />
+    </label>
+  </div>
+}
+
+view PlaceFields(draft: Draft) {
+  live building = store.book.building
+
+  <div class="fields">
+    if not draft.kind.is_shaft {
+      <label>
+        "Level"
+        <select value={draft.spot.level} on.change={drafting.change(it => it.spot.level = value)}>
+          for level in reverse basement..=@building.roof() {
+            <option value="{level}">{@building.level_name(level)}</option>
+          }
+        </select>
+      </label>
+    }
+    <label>
+      "In line with"
+      <select value={draft.spot.bay} on.change={drafting.change(it => it.spot.bay = value)}>
+        for bay in 1..=@building.bays { <option value="{bay}">{bay_name(bay)}</option> }
+      </select>
+    </label>
+    <label>
+      "Side"
+      <select value={draft.spot.row} on.change={drafting.change(it => it.spot.row = value)}>
+        for row in Row.all { <option value={row.name}>{row.label}</option> }
+      </select>
+    </label>
+  </div>
+}
+
+fn bay_name(bay: Bay) -> Text {
+  [true, false].map(is_front => "{Room { floor: 1, bay, is_front }.number()}").join(", ")
+}
+
+view LoudnessField(draft: Draft) {
+  <label>
+    "Loudness at the source: {draft.loudness} dB"
+    <input
+      type="range"
+      min={min_loudness}
+      max={max_loudness}
+      value={draft.loudness}
+      on.input={drafting.change(it => it.loudness = value)}
+    />
+  </label>
+}
+
+view Trial() {
+  source = drafting.preview else return
+  tally = evidence.tally([source], store.book.marks)
+
+  <p class="trial" role="status">
+    "On its own it fits " <strong>"{tally.fit()}%"</strong>
+    ": {tally.explained} explained, {tally.unexplained} unexplained and {tally.false_alarms.with_noun("false alarm", "false alarms")}."
+  </p>
+}

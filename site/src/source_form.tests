@@ -1,0 +1,55 @@
+import test_tabs { css }
+import ./steps { loud_rooms, open_inn, tile }
+
+with test_tabs
+
+test "a new source is placed by a click, heard at once, and ranked when it's saved" {
+  tab = open_inn()
+  tab.click("Add a source")
+  tab.type("Kind", "ice_machine")
+  tab.click(tile(212))
+  expect loud_rooms(tab) == "112 210 211 212"
+  tab.type(css("[type=range]"), "37")
+  expect loud_rooms(tab) == "210 212"
+  expect tab.texts(css(".trial"))
+    == ["On its own it fits 20%: 1 explained, 4 unexplained and 0 false alarms."]
+  tab.click("Save source")
+  expect tab.texts(css(".source small")).last() == "Floor 2 · 37 dB"
+  expect tab.texts(css(".row-link"))[..2] == ["Pump + Bar", "Pump + Ice machine"]
+}
+
+test "placing a source paints nothing, and Cancel leaves the source as it was" {
+  tab = open_inn()
+  tab.click("Change Pump")
+  tab.click(tile(209))
+  tab.type("Name", "Half typed")
+  expect tab.is_disabled("Change Bar") and tab.is_disabled("Add a source")
+  tab.click("Cancel")
+  expect tab.is_visible("Room 209: not painted") and tab.is_disabled("Undo")
+  expect loud_rooms(tab) == "101 102 103 104 111"
+}
+
+test "a source can be moved by its fields, and keeps the nights that were ticked meanwhile" {
+  tab = open_inn()
+  tab.click(css(".marker[data-tip=Pump]"))
+  tab.type("Name", " Big pump ")
+  tab.type("Level", "2")
+  tab.type("In line with", "6")
+  tab.type("Side", "front")
+  expect loud_rooms(tab) == "111 209 211 212"
+  tab.click("Pump active on Fri, Feb 26")
+  tab.click("Save source")
+  expect not tab.is_checked("Big pump active on Fri, Feb 26")
+  expect not tab.is_checked("Big pump active on Sat, Feb 27")
+}
+
+test "removing the source that's picked goes back to the leader, and can be undone" {
+  tab = open_inn()
+  tab.click(css(".row-link", text: "Bar"))
+  tab.click("Change Bar")
+  tab.click("Remove")
+  expect tab.texts(css(".row-link")) == ["Pump", "Fan"]
+  expect tab.texts(css(".verdict h2")) == ["Pump"]
+  tab.click("Undo")
+  expect tab.texts(css(".verdict h2")) == ["Pump + Bar"]
+}
