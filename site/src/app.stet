@@ -1,4 +1,5 @@
 import icons { Icon }
+import widgets/toasts
 import widgets/tooltips
 import ./calendar
 import ./drafting
@@ -34,6 +35,7 @@ view Page() {
       </div>
       <Schedule/>
     </main>
+    <toasts.ToastList/>
     <tooltips.Tooltips/>
   </div>
 }

@@ -2,11 +2,19 @@
 import ./building { Spot, ground }
 import ./casebook { Casebook }
 import ./inquiry
+import ./search { Guess }
 import ./source { Kind, Loudness, Source }
 import ./store
 
 // A new source has no id yet.
-pub data Draft { id: Int?, name: Text, kind: Kind, spot: Spot, loudness: Loudness }
+pub data Draft {
+  id: Int?,
+  name: Text,
+  kind: Kind,
+  spot: Spot,
+  loudness: Loudness,
+  is_guess: Bool = false,
+}
 
 pub var draft: Draft? = none
 pub live is_open = @draft is not none
@@ -31,6 +39,17 @@ fn Draft.source_in(self, book: Casebook) -> Source {
 pub fn start_new() {
   spot = Spot { level: ground, bay: store.book.building.bays.ceil_div(2), row: :front }
   @draft = Draft { id: none, name: "", kind: :pump, spot, loudness: Kind.pump.usual_loudness }
+}
+
+pub fn start_at(guess: Guess) {
+  @draft = Draft {
+    id: none,
+    name: "Unknown source",
+    kind: :other,
+    spot: guess.spot,
+    loudness: guess.loudness,
+    is_guess: true,
+  }
 }
 
 pub fn start_from(source: Source) {

@@ -6,5 +6,6 @@ li { display: grid; grid-template-columns: 5.6rem 1fr; align-items: baseline; ma
 .rooms { display: flex; flex-wrap: wrap; align-items: baseline; gap: 0.25rem; }
 small { margin-left: 0.2rem; color: var(--muted-foreground); }
 
-button { min-height: 0; padding: 0.1rem 0.5rem; border-radius: 1rem; background: var(--mark); color: var(--on-mark); font-weight: 650; }
-button:hover { text-decoration: underline; }
+.stay { min-height: 0; padding: 0.1rem 0.5rem; border-radius: 1rem; background: var(--mark); color: var(--on-mark); font-weight: 650; }
+.stay:hover { text-decoration: underline; }
+button.small { margin-top: 0.4rem; }

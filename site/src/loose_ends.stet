@@ -1,8 +1,12 @@
 // The marks that the candidate on show gets wrong, night by night.
+import icons { Icon }
 import time { Date }
+import widgets/toasts
 import ./calendar
+import ./drafting
 import ./evidence { Stay }
 import ./inquiry
+import ./search
 import ./source { Source }
 import ./store
 
@@ -19,6 +23,9 @@ pub view LooseEnds() {
         <ByNight stays={@unexplained}>
           view note(night) { {excuse(inquiry.suspects, night)} }
         </ByNight>
+        <button class="small" on.click={look_for_source()}>
+          <Icon name={icons.locate_fixed}/>"Where else could it come from?"
+        </button>
       }
     </div>
     if not @false_alarms.is_empty() {
@@ -30,6 +37,14 @@ pub view LooseEnds() {
       </div>
     }
   </section>
+}
+
+fn look_for_source() {
+  if search.locate(inquiry.suspects, store.book.marks, store.book.building) is some(guess) {
+    drafting.start_at(guess)
+  } else {
+    toasts.show("No spot in the hotel fits those complaints.")
+  }
 }
 
 // Why these sources leave a complaint from this night unexplained.
@@ -62,7 +77,7 @@ view Chip(stay: Stay) {
   }
 
   <button
-    class="plain"
+    class="plain stay"
     data-mark={store.book.marks.get(stay)}
     aria-label="Show {stay.room.number()} on {calendar.name(stay.night)}"
     on.click={visit()}

@@ -1,11 +1,11 @@
 import test_tabs { css }
-import ./steps { open_inn, tile }
+import ./steps { loud_rooms, open_inn, tile }
 
 with test_tabs
 
 test "each unexplained complaint and false alarm is listed, with its reason" {
   tab = open_inn()
-  expect tab.texts(css(".unexplained :is(.date, button, small)")) == [
+  expect tab.texts(css(".unexplained :is(.date, .stay, small)")) == [
     "Sun, Feb 28",
     "212",
     "Out of earshot",
@@ -13,10 +13,10 @@ test "each unexplained complaint and false alarm is listed, with its reason" {
     "101",
     "Pump was off, and Bar was out of earshot",
   ]
-  expect tab.texts(css(".false-alarms :is(.date, button)")) == ["Sun, Feb 28", "103"]
+  expect tab.texts(css(".false-alarms :is(.date, .stay)")) == ["Sun, Feb 28", "103"]
   expect tab.texts(css(".room:has(.flag) span")) == ["212", "?", "103", "!"]
   tab.click(css(".row-link", text: "Bar"))
-  expect tab.texts(css(".unexplained button")) == ["101", "102", "212", "101"]
+  expect tab.texts(css(".unexplained .stay")) == ["101", "102", "212", "101"]
   expect tab.count(css(".false-alarms")) == 0
 }
 
@@ -29,4 +29,13 @@ test "a loose end leads to its room and its night" {
   tab.click("Show 212 on Sun, Feb 28")
   tab.click(tile(212))
   expect tab.is_visible("Every complaint is explained.")
+}
+
+test "the page suggests where a missing source would be, and saves nothing unasked" {
+  tab = open_inn()
+  tab.click("Pump active on Sat, Feb 27")
+  tab.click("Where else could it come from?")
+  expect tab.value("Name") == "Unknown source" and loud_rooms(tab) == "212"
+  tab.click("Cancel")
+  expect tab.count(css(".source")) == 3
 }

@@ -1,8 +1,9 @@
 // The form for a source. It stands beside the hotel, which shows the sound as the form changes.
-import ./building { Bay, Room, Row, basement }
+import ./building { Bay, Floor, Room, Row, basement }
 import ./casebook { Refusal, max_sources }
 import ./drafting { Draft }
-import ./evidence
+import ./evidence { Tally }
+import ./search
 import ./source { Kind, max_loudness, min_loudness }
 import ./store
 
@@ -14,7 +15,13 @@ pub view SourceForm(draft: Draft) {
       <h2>
         if draft.id is none { "Add a source" } else { "Change a source" }
       </h2>
-      <p>"Click anywhere in the hotel to put it there."</p>
+      <p>
+        if draft.is_guess {
+          "It starts where it best fits the unexplained complaints. That's only a guess, so have someone look there."
+        } else {
+          "Click anywhere in the hotel to put it there."
+        }
+      </p>
     </hgroup>
     <NameFields draft={draft}/>
     <PlaceFields draft={draft}/>
@@ -64,6 +71,7 @@ view NameFields(draft: Draft) {
 
 view PlaceFields(draft: Draft) {
   live building = store.book.building
+  live nearest_floor = max(1, min(draft.spot.level, @building.floors))
 
   <div class="fields">
     if not draft.kind.is_shaft {
@@ -79,7 +87,9 @@ view PlaceFields(draft: Draft) {
     <label>
       "In line with"
       <select value={draft.spot.bay} on.change={drafting.change(it => it.spot.bay = value)}>
-        for bay in 1..=@building.bays { <option value="{bay}">{bay_name(bay)}</option> }
+        for bay in 1..=@building.bays {
+          <option value="{bay}">{rooms_in(@nearest_floor, bay)}</option>
+        }
       </select>
     </label>
     <label>
@@ -91,8 +101,8 @@ view PlaceFields(draft: Draft) {
   </div>
 }
 
-fn bay_name(bay: Bay) -> Text {
-  [true, false].map(is_front => "{Room { floor: 1, bay, is_front }.number()}").join(", ")
+fn rooms_in(floor: Floor, bay: Bay) -> Text {
+  [true, false].map(is_front => "{Room { floor, bay, is_front }.number()}").join(", ")
 }
 
 view LoudnessField(draft: Draft) {
@@ -112,8 +122,25 @@ view Trial() {
   source = drafting.preview else return
   tally = evidence.tally([source], store.book.marks)
 
+  best = search.tune(source, store.book.marks)
+
   <p class="trial" role="status">
     "On its own it fits " <strong>"{tally.fit()}%"</strong>
-    ": {tally.explained} explained, {tally.unexplained} unexplained and {tally.false_alarms.with_noun("false alarm", "false alarms")}."
+    ": {tally.explained} explained, {tally.unexplained} unexplained and {false_alarms(tally)}."
   </p>
+  <button
+    type="button"
+    disabled={best.tally.fit() <= tally.fit()}
+    on.click={drafting.change(it => it.loudness = best.loudness)}
+  >
+    if best.tally.fit() > tally.fit() {
+      "Try {best.loudness} dB: fits {best.tally.fit()}%, with {false_alarms(best.tally)}"
+    } else {
+      "No other loudness fits better"
+    }
+  </button>
+}
+
+fn false_alarms(tally: Tally) -> Text {
+  tally.false_alarms.with_noun("false alarm", "false alarms")
 }

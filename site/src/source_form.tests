@@ -53,3 +53,11 @@ test "removing the source that's picked goes back to the leader, and can be undo
   tab.click("Undo")
   expect tab.texts(css(".verdict h2")) == ["Pump + Bar"]
 }
+
+test "the form offers the loudness that fits best" {
+  tab = open_inn()
+  tab.click("Change Pump")
+  tab.click("Try 63 dB: fits 50%, with 3 false alarms")
+  expect tab.is_visible("Room 212: disturbed, explained")
+  expect tab.is_disabled("No other loudness fits better")
+}

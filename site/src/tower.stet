@@ -36,11 +36,13 @@ view Storey(level: Level) {
   </div>
 }
 
+// A click places the draft, if there is one. The keyboard does that with the form's fields.
 view Cell(spot: Spot) {
   live decibels = source.level_at(drafting.sounding, spot, calendar.night)
 
   <div
     class="cell"
+    role="presentation"
     class.corridor={spot.row == :corridor}
     class.loud={@decibels >= disturbing_level}
     style.--decibels={@decibels}

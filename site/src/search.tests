@@ -1,0 +1,44 @@
+import ./evidence { Mark, Stay }
+import ./example { example_case }
+import ./fixtures { march, painted, pump_in }
+import ./source { would_disturb }
+
+type Day = Int where 1 <= it <= 3
+type Number = Int where 101 <= it <= 140
+
+test "tuning finds what trying every loudness does" (
+  at: Number,
+  entries: List<(Day, Number, Mark)>,
+) {
+  marks = painted(entries.map(((day, number, mark)) => (Int(day), Int(number), mark)))
+  best = tune(pump_in(at, 50, off: [2]), marks)
+  for loudness in min_loudness..=max_loudness {
+    tally = evidence.tally([pump_in(at, loudness, off: [2])], marks)
+    if loudness == best.loudness { expect tally == best.tally }
+    if loudness < best.loudness { expect tally.fit() < best.tally.fit() }
+    expect tally.fit() <= best.tally.fit()
+  }
+}
+
+test "a hidden source is found from the rooms that it disturbs" {
+  building = Building { floors: 5, bays: 8 }
+  hidden = pump_in(each(307, 410, 205), 46)
+  marks = Map.of(building.rooms(), room => {
+    (
+      Stay { night: march(1), room },
+      if would_disturb([hidden], room, march(1)) { Mark.disturbed } else { :quiet },
+    )
+  })
+
+  expect locate([], marks, building)?.spot == hidden.spot
+  expect locate([hidden], marks, building) is none
+}
+
+test "the example's pump would be found to within a bay if nobody had marked it" {
+  book = example_case(march(9))
+  bar = book.sources.filter(source => source.kind == :bar)
+  guess = locate(bar, book.marks, book.building) else panic("there are complaints to explain")
+
+  // It's really in bay 8. A heavy sleeper in 318 pushes the guess one bay away.
+  expect (guess.spot.level, guess.spot.bay) == (4, 7)
+}
