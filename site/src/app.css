@@ -2,6 +2,8 @@
 
 .masthead { display: flex; flex-wrap: wrap; align-items: center; gap: 0.5rem 1rem; padding-block: 0.7rem; }
 h1 { display: flex; align-items: center; gap: 0.5rem; font-size: 1.35rem; }
+.actions { display: flex; align-items: center; gap: 0.25rem; margin-left: auto; }
+.page > .alert { margin-bottom: 1rem; }
 
 main { display: grid; grid-template-columns: minmax(0, 1fr) 29rem; grid-template-rows: auto 1fr; gap: 1rem; align-items: start; }
 .findings { display: grid; grid-template-columns: minmax(0, 1fr); grid-row: span 2; gap: 1rem; }
@@ -15,6 +17,8 @@ main { display: grid; grid-template-columns: minmax(0, 1fr) 29rem; grid-template
   background: radial-gradient(120% 70% at 80% 0%, #262c60, #0e1229 70%);
 }
 
+.stage > header { display: flex; flex-wrap: wrap; align-items: baseline; justify-content: space-between; gap: 0 1rem; }
+.stage > header p { margin: 0; color: var(--sound); font-size: 0.85rem; }
 .stage h2 small { margin-left: 0.25rem; color: var(--muted-foreground); font: 0.85rem var(--font-sans); }
 
 @media (max-width: 72rem) {

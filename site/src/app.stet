@@ -1,7 +1,9 @@
 import icons { Icon }
+import widgets/dialog
 import widgets/toasts
 import widgets/tooltips
 import ./calendar
+import ./case_menu { CaseMenu }
 import ./drafting
 import ./inquiry
 import ./loose_ends { LooseEnds }
@@ -20,7 +22,13 @@ view Page() {
   <div class="page">
     <header class="masthead">
       <h1><Icon name={icons.audio_waveform}/>"Hotel Noise Finder"</h1>
+      <div class="actions"><CaseMenu/></div>
     </header>
+    if store.is_unreadable {
+      <p class="alert warning">
+        "The case that was saved here couldn't be read, so this is the example."
+      </p>
+    }
     <main>
       <Stage/>
       <div class="findings">
@@ -35,6 +43,7 @@ view Page() {
       </div>
       <Schedule/>
     </main>
+    <dialog.ConfirmDialog/>
     <toasts.ToastList/>
     <tooltips.Tooltips/>
   </div>
@@ -42,7 +51,12 @@ view Page() {
 
 view Stage() {
   <section class="stage dark" aria-label="The hotel">
-    <h2>"{store.book.hotel} " <small>"on the night of {calendar.name(calendar.night)}"</small></h2>
+    <header>
+      <h2>
+        "{store.book.hotel} " <small>"on the night of {calendar.name(calendar.night)}"</small>
+      </h2>
+      if store.book.is_example { <p>"An example: guests on three floors report a hum."</p> }
+    </header>
     <Week/>
     <Toolbar/>
     <Tower/>

@@ -14,6 +14,7 @@ live slot =
   storage.slot("casebook", example_case(@opening_night), on.outside_change: @history.clear())
 
 pub live book = @slot.value
+pub live is_unreadable = @slot.is_unreadable
 pub live can_undo = @history.can_undo()
 pub live can_redo = @history.can_redo()
 

@@ -1,0 +1,77 @@
+import test_tabs { BrowserTab, css, open_blank_tab, open_tab, role }
+import ./steps { open_inn, rooms_marked, tile }
+
+with test_tabs
+
+fn choose(tab: BrowserTab, item: Str) {
+  tab.click(role(:button, "Hotel"))
+  tab.click(item)
+}
+
+test "a new hotel leads the way from nothing to a verdict" {
+  tab = open_tab("/")
+  tab.click("Start your own")
+  tab.type("Guest floors", "2")
+  tab.type("Rooms on each side", "3")
+  tab.click("Start")
+  expect tab.count(css(".room")) == 12 and tab.is_visible("No complaints yet")
+  tab.click(tile(103))
+  expect tab.is_visible("Mon, Mar 1: 1 disturbed") and tab.is_visible("No suspects yet")
+  tab.click("Add a source")
+  tab.click("Save source")
+  expect tab.texts(css(".sum")) == ["1 explained + 0 unexplained = 1 complaint"]
+}
+
+test "resizing refuses a wrong number, and warns of the marks that it erases" {
+  tab = open_inn()
+  choose(tab, "Name and size…")
+  tab.type("Guest floors", "0")
+  tab.click("Save")
+  expect tab.count(css(".room")) == 24
+  tab.type("Guest floors", "1")
+  expect tab.is_visible("This erases 3 marks from rooms that would be gone.")
+  tab.click("Save")
+  expect tab.texts(css(".sum")) == ["3 explained + 1 unexplained = 4 complaints"]
+  tab.click("Undo")
+  expect rooms_marked(tab, :disturbed) == "101 102 111 212"
+}
+
+test "a draft that's left outside by a resize isn't saved there" {
+  tab = open_inn()
+  tab.click("Change Bar")
+  choose(tab, "Name and size…")
+  tab.type("Rooms on each side", "2")
+  tab.click("Save")
+  tab.click("Save source")
+  expect tab.is_visible("That spot is no longer in the hotel. Click on another.")
+}
+
+test "a case goes through a file to another browser, and a wrong file changes nothing" {
+  desk = open_inn()
+  desk.click("Save a file")
+  home = open_tab("/", browser: "home")
+  home.add_file("menu.json", "application/json", `{"soup": 1}`.bytes)
+  home.add_file("inn.json", "application/json", desk.downloads()[0].body)
+  home.type(css("[type=file]"), "menu.json")
+  expect home.is_visible("That file isn't a case from this page, so nothing was changed.")
+  home.type(css("[type=file]"), "inn.json")
+  home.click("Replace")
+  expect home.texts(css(".sum")) == ["3 explained + 2 unexplained = 5 complaints"]
+}
+
+test "the example replaces a case only if that's confirmed" {
+  tab = open_inn()
+  choose(tab, "Open the example")
+  tab.click("Cancel")
+  expect tab.count(css(".room")) == 24
+  choose(tab, "Open the example")
+  tab.click("Replace")
+  expect tab.texts(css(".verdict h2")) == ["Hot water pump + Lobby bar"]
+}
+
+test "the page says so if what was saved can't be read" {
+  tab = open_blank_tab()
+  tab.store(:local, "casebook", "damaged")
+  tab.visit("/")
+  expect tab.has_text(css(".alert"), "couldn't be read")
+}

@@ -1,0 +1,48 @@
+// Swapping the whole casebook for another, and keeping one in a file.
+import browser
+import json
+import widgets/dialog
+import widgets/toasts
+import ./calendar
+import ./casebook { Casebook }
+import ./clock
+import ./drafting
+import ./example { example_case }
+import ./inquiry
+import ./store
+
+pub fn switch_to(other: Casebook) {
+  drafting.close()
+  inquiry.follow_leader()
+  store.change(book => book = other)
+  calendar.show(other.last_painted_night() else clock.tonight)
+}
+
+fn switch_if_confirmed(other: Casebook) {
+  question = "Replace {store.book.hotel} with {other.hotel}?"
+  detail = "Undo brings it back, until you leave this page."
+  if await dialog.confirm(question, detail: detail, accept: "Replace", is_destructive: true) {
+    switch_to(other)
+  }
+}
+
+pub action open_example() {
+  skip if running
+
+  await switch_if_confirmed(example_case(clock.tonight))
+}
+
+pub action open_file(file: File) {
+  queue if running
+
+  text = await Files.read_text(file)
+  if json.try_decode<Casebook>(text else "") is some(book) {
+    await switch_if_confirmed(book)
+  } else {
+    toasts.show("That file isn't a case from this page, so nothing was changed.", kind: :error)
+  }
+}
+
+pub fn download() {
+  Files.download(File([json.encode(store.book)], "hotel-noise-{clock.tonight}.json"))
+}

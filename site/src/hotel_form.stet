@@ -1,0 +1,71 @@
+// The dialog that starts a new hotel, or renames and resizes this one.
+import widgets/dialog
+import ./building { Bay, Building, Floor }
+import ./casebook { Casebook }
+import ./cases
+import ./store
+
+pub type Purpose = start | resize
+
+pub view HotelForm(purpose: Purpose, on.close) {
+  var name: Text = if purpose == :start { "" } else { store.book.hotel }
+  var floors: Floor? = store.book.building.floors
+  var bays: Bay? = store.book.building.bays
+
+  live planned = plan(@floors, @bays)
+
+  fn submit() {
+    building = @planned else return
+    hotel: Text = if @name.is_blank() { "My hotel" } else { @name.trim() }
+    match purpose {
+      :start => cases.switch_to(Casebook(hotel, building))
+      :resize => store.change(book => remodel(edit book, hotel, building))
+    }
+
+    on.close()
+  }
+
+  <dialog.AlertDialog aria-label="Hotel" on.close={on.close()}>
+    <form on.submit={submit()}>
+      <h2>
+        if purpose == :start { "A new hotel" } else { "Name and size" }
+      </h2>
+      <label>
+        "Hotel's name" <input autofocus maxlength="60" placeholder="My hotel" value={edit @name}/>
+      </label>
+      <div class="fields">
+        <label>"Guest floors" <input required inputmode="numeric" value={edit @floors}/></label>
+        <label>"Rooms on each side" <input required inputmode="numeric" value={edit @bays}/></label>
+      </div>
+      <Warning purpose={purpose} planned={@planned}/>
+      <footer>
+        <button type="button" on.click={on.close()}>"Cancel"</button>
+        <button class="primary">
+          if purpose == :start { "Start" } else { "Save" }
+        </button>
+      </footer>
+    </form>
+  </dialog.AlertDialog>
+}
+
+fn plan(floors: Floor?, bays: Bay?) -> Building? { Building { floors: try floors, bays: try bays } }
+
+// Someone who renames the example has made it their own.
+fn remodel(edit book: Casebook, hotel: Str, building: Building) {
+  if hotel != book.hotel { book.is_example = false }
+  book.hotel = hotel
+  book.rebuild(building)
+}
+
+view Warning(purpose: Purpose, planned: Building?) {
+  if purpose == :start {
+    <p class="muted">"This replaces {store.book.hotel}. To keep that, save it to a file first."</p>
+  } else if planned is some(building) {
+    lost = store.book.marks.count((stay, _) => not building.has_room(stay.room))
+    if lost > 0 {
+      <p class="alert warning">
+        "This erases {lost.with_noun("mark", "marks")} from rooms that would be gone."
+      </p>
+    }
+  }
+}
