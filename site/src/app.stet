@@ -5,7 +5,9 @@ import widgets/tooltips
 import ./calendar
 import ./case_menu { CaseMenu }
 import ./drafting
+import ./help { Help }
 import ./inquiry
+import ./keys
 import ./loose_ends { LooseEnds }
 import ./readout { Readout }
 import ./schedule { Schedule }
@@ -19,10 +21,10 @@ import ./verdict { Verdict }
 import ./week { Week }
 
 view Page() {
-  <div class="page">
+  <div class="page" on.keydown={keys.press(event)}>
     <header class="masthead">
       <h1><Icon name={icons.audio_waveform}/>"Hotel Noise Finder"</h1>
-      <div class="actions"><CaseMenu/></div>
+      <div class="actions"><CaseMenu/><Help/></div>
     </header>
     if store.is_unreadable {
       <p class="alert warning">

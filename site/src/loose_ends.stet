@@ -3,6 +3,7 @@ import icons { Icon }
 import time { Date }
 import widgets/toasts
 import ./calendar
+import ./cursor
 import ./drafting
 import ./evidence { Stay }
 import ./inquiry
@@ -73,7 +74,7 @@ view ByNight(stays: [Stay], note: view(Date)) {
 view Chip(stay: Stay) {
   fn visit() {
     calendar.show(stay.night)
-    Window.focus("room-{stay.room.number()}")
+    cursor.focus(stay.room)
   }
 
   <button

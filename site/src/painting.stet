@@ -33,7 +33,9 @@ pub fn begin(room: Room) {
 }
 
 pub fn extend(room: Room) {
-  if edit @stroke is some(wet) and not wet.rooms.has(room) { wet.rooms.push(room) }
+  if edit @stroke is some(wet) and wet.night == calendar.night and not wet.rooms.has(room) {
+    wet.rooms.push(room)
+  }
 }
 
 pub fn finish() {

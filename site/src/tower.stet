@@ -1,6 +1,7 @@
 // The hotel as a stack of floor plans, with one night's marks and one candidate's sound on them.
 import ./building { Level, Room, Row, Spot, basement, ground }
 import ./calendar
+import ./cursor
 import ./drafting
 import ./evidence { Finding, Stay }
 import ./painting
@@ -74,12 +75,17 @@ view RoomTile(room: Room) {
     id="room-{room.number()}"
     aria-label="Room {room.number()}: {@finding.map(describe) else "not painted"}"
     data-mark={@mark}
+    tabindex={if cursor.room == room { 0 } else { -1 }}
     on.pointerdown={if event.button == 0 and not drafting.is_open { painting.begin(room) }}
     on.pointerenter={
       painting.extend(room)
       readout.point_at(room)
     }
-    on.focus={readout.point_at(room)}
+    on.focus={
+      cursor.remember(room)
+      readout.point_at(room)
+    }
+    on.keydown={cursor.press(event, room)}
     on.click={if is_from_keyboard(event) and not drafting.is_open { painting.dab(room) }}
   >
     <span class="tag">

@@ -1,0 +1,49 @@
+// The button and the dialog that explain how the page reasons.
+import icons { Icon }
+import widgets/dialog
+import widgets/shortcuts
+import ./keys
+import ./sound { corridor_loss, door_loss, floor_loss, wall_loss }
+import ./source { disturbing_level }
+
+pub view Help() {
+  var is_open = false
+
+  <button class="ghost" aria-label="How it works" on.click={@is_open = true}>
+    <Icon name={icons.info}/><span class="wide-only">"How it works"</span>
+  </button>
+  if @is_open {
+    <dialog.Sheet side={:right} aria-label="Help" on.close={@is_open = false}>
+      <div class="row">
+        <h2>"How it works"</h2>
+        <button class="end" on.click={@is_open = false}>"Close"</button>
+      </div>
+      <Method/>
+      <h3>"Keys"</h3>
+      <p>"The arrows move among the rooms, and Enter paints one."</p>
+      <shortcuts.Sheet commands={keys.commands}/>
+    </dialog.Sheet>
+  }
+}
+
+view Method() {
+  <h3>"1. Paint each night"</h3>
+  <p>
+    "Paint the rooms that were disturbed, and those whose guests told you that they heard nothing. "
+    "An empty or unpainted room is never evidence of quiet."
+  </p>
+  <h3>"2. Mark the sources"</h3>
+  <p>
+    "Put each machine or noisy space where it stands, and untick the nights when it was off. "
+    "Its sound takes the easiest route, losing {floor_loss} dB at a floor, {wall_loss} at a wall, "
+    "{door_loss} at a door, and {corridor_loss} along each bay, or room's width, of corridor. "
+    "It disturbs a room that still gets {disturbing_level} dB."
+  </p>
+  <h3>"3. Read the ranking"</h3>
+  <p>
+    "Fit is the complaints that a suspect explains, out of all the complaints plus its false alarms. "
+    "A false alarm is a quiet room that it should have disturbed. "
+    "A pair makes the shortlist only if it fits better than both of its sources do alone."
+  </p>
+  <p>"This is a rough model, so take the ranking as advice on where to go and listen first."</p>
+}
