@@ -17,9 +17,10 @@ test "a new hotel leads the way from nothing to a verdict" {
   expect tab.count(css(".room")) == 12 and tab.is_visible("No complaints yet")
   tab.click(tile(103))
   expect tab.is_visible("Mon, Mar 1: 1 disturbed") and tab.is_visible("No suspects yet")
-  tab.click("Add a source")
+  tab.click("Add the first source")
   tab.click("Save source")
   expect tab.texts(css(".sum")) == ["1 explained + 0 unexplained = 1 complaint"]
+  expect tab.has_text(css(".doubt"), "No room is confirmed quiet yet")
 }
 
 test "resizing refuses a wrong number, and warns of the marks that it erases" {

@@ -24,7 +24,7 @@ pub view Readout() {
         "{room.number()} gets {level_at(drafting.sounding, room.spot(), calendar.night)} dB."
       </strong>
       for source in drafting.sounding { " {journey(source, room, calendar.night)}" }
-    } else {
+    } else if not drafting.is_open {
       "Click or drag over rooms to paint them. Point at one to see how the sound gets there."
     }
   </p>

@@ -7,6 +7,7 @@ test "a new source is placed by a click, heard at once, and ranked when it's sav
   tab = open_inn()
   tab.click("Add a source")
   tab.type("Kind", "ice_machine")
+  expect tab.is_visible("Click where “Ice machine” stands.")
   tab.click(tile(212))
   expect loud_rooms(tab) == "112 210 211 212"
   tab.type(css("[type=range]"), "37")

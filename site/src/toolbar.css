@@ -1,5 +1,6 @@
 .toolbar { display: flex; flex-wrap: wrap; align-items: center; justify-content: end; gap: 0.25rem; }
 .brushes { display: flex; flex-wrap: wrap; gap: 0.3rem; margin-right: auto; }
+.placing { margin: 0 auto 0 0; padding: 0.3rem 0.8rem; border-radius: 1rem; background: var(--sound); color: #1d1203; font-size: 0.85rem; }
 
 .brush {
   display: flex;

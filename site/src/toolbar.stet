@@ -1,15 +1,20 @@
 // The brushes, and the buttons that take paint back.
 import icons { Icon }
 import ./calendar
+import ./drafting
 import ./painting { Brush }
 import ./store
 import ./symbols { MarkIcon }
 
 pub view Toolbar() {
   <div class="toolbar">
-    <div class="brushes" role="group" aria-label="Brush">
-      for brush in Brush.all { <BrushButton brush={brush}/> }
-    </div>
+    if drafting.preview is some(source) {
+      <p class="placing">"Click where “{source.name}” stands."</p>
+    } else {
+      <div class="brushes" role="group" aria-label="Brush">
+        for brush in Brush.all { <BrushButton brush={brush}/> }
+      </div>
+    }
     <button
       class="ghost small"
       disabled={not store.book.is_painted(calendar.night)}

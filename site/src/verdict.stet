@@ -1,6 +1,8 @@
 // What the evidence says about the candidate that's showing.
+import ./drafting
 import ./inquiry
 import ./ranking { Candidate }
+import ./store
 
 // Under this percentage, a candidate gets more wrong than right.
 const weak_fit = 50
@@ -17,6 +19,7 @@ pub view Verdict() {
       <p class="muted">
         "Add the machines and spaces that could explain {inquiry.complaints.with_noun("complaint", "complaints")}."
       </p>
+      <button class="primary" on.click={drafting.start_new()}>"Add the first source"</button>
     }
   </section>
 }
@@ -56,6 +59,8 @@ view Doubts(leader: Candidate) {
 
   if leader.tally.fit() < weak_fit {
     <p class="doubt">"Even this fits poorly. A source may be missing, or in the wrong place."</p>
+  } else if not store.book.marks.any((_, mark) => mark == :quiet) {
+    <p class="doubt">"No room is confirmed quiet yet, so nothing counts against a loud source."</p>
   } else if @rival is some(rival) {
     <p class="doubt">"{rival.name()} fits just as well. Paint more rooms to tell them apart."</p>
   }
