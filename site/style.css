@@ -41,3 +41,7 @@ html, body { background: light-dark(#f4f1ea, #090c18); }
 h2 { font: 700 1.25rem/1.25 var(--font-heading); overflow-wrap: anywhere; }
 
 .fields { display: grid; grid-auto-flow: column; grid-auto-columns: minmax(0, 1fr); align-items: start; gap: 0.6rem; }
+
+@media (max-width: 44rem) {
+  .panel { padding-inline: 0.75rem; }
+}

@@ -1,11 +1,11 @@
 .page { max-width: 100rem; margin-inline: auto; padding: 0 1.25rem 2rem; }
 
 .masthead { display: flex; flex-wrap: wrap; align-items: center; gap: 0.5rem 1rem; padding-block: 0.7rem; }
-h1 { display: flex; align-items: center; gap: 0.5rem; font-size: 1.35rem; }
+h1 { margin: 0; display: flex; align-items: center; gap: 0.5rem; font-size: 1.35rem; }
 .actions { display: flex; align-items: center; gap: 0.25rem; margin-left: auto; }
 .page > .alert { margin-bottom: 1rem; }
 
-main { display: grid; grid-template-columns: minmax(0, 1fr) 29rem; grid-template-rows: auto 1fr; gap: 1rem; align-items: start; }
+main { display: grid; grid-template-columns: minmax(0, 1fr) clamp(26rem, 35vw, 30rem); grid-template-rows: auto 1fr; gap: 1rem; align-items: start; }
 .findings { display: grid; grid-template-columns: minmax(0, 1fr); grid-row: span 2; gap: 1rem; }
 
 .stage {

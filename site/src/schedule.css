@@ -6,3 +6,12 @@
 
 .schedule :global(:is(th, td):not(:first-child)) { padding-inline: 0.4rem; text-align: center; }
 .schedule :global(td.shown-night) { background: color-mix(in srgb, var(--primary) 10%, transparent); }
+
+@media (max-width: 44rem) {
+  .source > :global(svg), .pencil { display: none; }
+  .source { justify-content: start; font-size: 0.78rem; }
+  .source small { font-size: 0.68rem; }
+  .source strong { text-decoration: underline; }
+  .schedule :global(:is(th, td):not(:first-child)) { padding-inline: 2px; font-size: 0.65rem; }
+  .schedule :global(th), .schedule :global(th *) { white-space: normal; }
+}

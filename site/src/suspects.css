@@ -11,3 +11,7 @@
   background: linear-gradient(90deg, #e89a0c var(--fit), var(--border) 0) bottom / 100% 3px no-repeat;
   font-weight: 650;
 }
+
+h2 { margin: 0; }
+.suspects :global(td.wrap) { min-width: 5.5rem; }
+.paging { margin-top: 0.75rem; }

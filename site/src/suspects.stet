@@ -104,5 +104,5 @@ view Ranking(selection: Selection) {
       }
     }
   </data_table.Table>
-  if @lines.size > rows_per_page { <data_table.Footer table={@table}/> }
+  if @lines.size > rows_per_page { <data_table.Footer table={@table} class="paging"/> }
 }

@@ -26,3 +26,8 @@
 }
 
 .swatch :global(svg) { width: 13px; height: 13px; }
+
+@media (max-width: 44rem) {
+  .brushes { flex-basis: 100%; gap: 0.2rem; }
+  .brush { flex: auto; gap: 0.2rem; padding-right: 0.4rem; font-size: 0.75rem; }
+}

@@ -129,5 +129,6 @@
   .tower { min-width: calc(var(--bays) * 1.9rem); --lean: 0deg; --storey-gap: 10px; }
   .storey { grid-template-columns: 1fr; }
   .slab { grid-template-rows: 34px 16px 34px; }
+  .marker.shaft::after { content: none; }
   .tag { flex-direction: column; gap: 0; padding: 2px; border-radius: 5px; font-size: 10px; line-height: 12px; }
 }
