@@ -42,10 +42,12 @@ pub fn Room.spot(self) -> Spot {
   Spot { level: @floor, bay: @bay, row: if @is_front { :front } else { :back } }
 }
 
-// Whether the other room is this one, or is next door, across the corridor, above or below.
-pub fn Room.is_near(self, other: Room) -> Bool {
-  (@floor - other.floor).abs() + (@bay - other.bay).abs() + Int(@is_front != other.is_front) <= 1
+// A step goes next door, across the corridor, up or down.
+pub fn Room.steps_to(self, other: Room) -> Int {
+  (@floor - other.floor).abs() + (@bay - other.bay).abs() + Int(@is_front != other.is_front)
 }
+
+pub fn Room.is_near(self, other: Room) -> Bool { @steps_to(other) <= 1 }
 
 pub data Building { floors: Floor, bays: Bay }
 

@@ -29,6 +29,7 @@ fn refuge(room: Room, book: Casebook, tonight: Date) -> Refuge {
 }
 
 // A guest's word is worth more than the model's, so the rooms with most quiet nights come first.
+// Ties go to the lower level, and then to the room that's farther from any unexplained complaint.
 pub fn find(book: Casebook, tonight: Date, unexplained: [Stay]) -> List<Refuge> {
   claim every it in result {
     total_power(book.sources, it.room.spot(), tonight) < sound.power(waking_level)
@@ -49,6 +50,10 @@ pub fn find(book: Casebook, tonight: Date, unexplained: [Stay]) -> List<Refuge> 
 
   rooms = book.building.rooms().filter(room => is_refuge(room, book, tonight, unexplained))
   var refuges = rooms.map(room => refuge(room, book, tonight))
-  refuges.sort_by(it => (-it.quiet_nights, it.decibels))
+  refuges.sort_by(it => (-it.quiet_nights, it.decibels, -clearance(it.room, unexplained)))
   refuges
+}
+
+fn clearance(room: Room, unexplained: [Stay]) -> Int {
+  unexplained.map(stay => stay.room.steps_to(room)).min() else 0
 }

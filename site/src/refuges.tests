@@ -31,5 +31,5 @@ test "a room isn't offered after a complaint, or while a guest is in it" {
   book.paint(march(9), [room(105)], :quiet)
   book.paint(march(9), [room(106)], :empty)
   expect offered(book) == [102, 103, 104, 106]
-  expect offered(book, unexplained: [stay(1, 101)]) == [104, 106]
+  expect offered(book, unexplained: [stay(1, 101)]) == [106, 104]
 }

@@ -16,8 +16,8 @@ test "the rooms are offered with their quiet nights and tonight's level" {
     "209, Unconfirmed, 21 dB",
     "205, Unconfirmed, 22 dB",
     "108, Unconfirmed, 23 dB",
-    "203, Unconfirmed, 23 dB",
     "204, Unconfirmed, 23 dB",
+    "203, Unconfirmed, 23 dB",
   ]
 }
 
