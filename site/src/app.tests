@@ -1,5 +1,8 @@
 import test_tabs { css, open_tab }
-import ./steps { open_inn }
+import ./building { Building, max_bays, max_floors }
+import ./casebook { Casebook, max_sources }
+import ./fixtures { pump_in }
+import ./steps { february, open_case, open_inn, tile }
 
 with test_tabs
 
@@ -13,4 +16,16 @@ test "the page and its tables fit a phone" {
 test "random clicks and keys never break the page" {
   set_time_limit(120s)
   open_inn().run_random_steps(80)
+}
+
+test "the largest hotel works with every room painted" {
+  set_time_limit(120s)
+  var book = Casebook("Grand", Building { floors: max_floors, bays: max_bays })
+  for floor in 1..=max_sources { book.put_source(pump_in(floor * 100 + 1, 30)) }
+  book.paint(february(28), book.building.rooms(), :quiet)
+  tab = open_case(book)
+  tab.click(tile(2901))
+  expect tab.texts(css(".verdict :is(h2, .dial)")) == ["Pump 2901", "100% fit"]
+  tab.click("All pairs")
+  expect tab.has_text(css(".paging"), "of 435")
 }

@@ -42,14 +42,15 @@
   background: color-mix(in oklab, var(--sound) min(100%, (var(--decibels) - 9) * 2.8%), #6b3a5e);
 }
 
-/* Quieter cells light up later, so a wave seems to travel out from the source. */
+/* Quieter cells light up later, so a wave seems to travel out from the source. It stops after a
+   few, since the page may be open all night. */
 .cell.loud::before {
   content: "";
   position: absolute;
   inset: 0;
   background: #fff3c9;
   opacity: 0;
-  animation: wave 3s calc(var(--decibels) * -70ms) infinite;
+  animation: wave 3s calc(var(--decibels) * -70ms) 5;
 }
 
 @keyframes wave { 12% { opacity: 0.4; } 35% { opacity: 0; } }
