@@ -85,6 +85,8 @@ pub fn Casebook.remove_source(edit self, id: Int) {
 }
 
 pub fn Casebook.set_active(edit self, id: Int, night: Date, is_active: Bool) {
+  claim every source in @sources { source.id != id or source.nights_off.has(night) != is_active }
+
   at = @sources.find_where(source => source.id == id) else return
   edit nights_off = @sources[at].nights_off
   if is_active { nights_off.swap_remove(night) } else { nights_off.add(night) }

@@ -13,11 +13,30 @@ fn weigh(take sources: List<Source>, marks: Marks) -> Candidate {
   Candidate { sources, tally }
 }
 
+// Whether `groups` pairs each of the first `count` sources with every later one.
+spec fn has_pairs(groups: [List<Source>], sources: [Source], count: Int) -> Bool {
+  every first in 0..count {
+    every second in first + 1..sources.size { groups.has([sources[first], sources[second]]) }
+  }
+}
+
 fn singles_and_pairs(sources: [Source]) -> List<List<Source>> {
+  claim every source in sources { result.has([source]) }
+  claim has_pairs(result, sources, sources.size)
+
   var groups = List<List<Source>>()
   for at, first in sources {
+    invariant every source in sources[..at] { groups.has([source]) }
+    invariant has_pairs(groups, sources, at)
+
     groups.push([first])
-    for second in sources[at + 1..] { groups.push([first, second]) }
+    for later in at + 1..sources.size {
+      invariant every source in sources[..at + 1] { groups.has([source]) }
+      invariant has_pairs(groups, sources, at)
+      invariant every done in at + 1..later { groups.has([first, sources[done]]) }
+
+      groups.push([first, sources[later]])
+    }
   }
 
   groups
@@ -29,6 +48,9 @@ pub fn rank(sources: [Source], marks: Marks) -> List<Candidate> {
   claim every it in result { it.tally.explained + it.tally.unexplained == complaints }
   claim every it in result { it.tally == evidence.tally(it.sources, marks) }
   claim every at in 1..result.size { result[at - 1].tally.fit() >= result[at].tally.fit() }
+  claim every group in singles_and_pairs(sources) {
+    any it in result { identical(it.sources, group) }
+  }
 
   var candidates = singles_and_pairs(sources).map(group => weigh(group, marks))
   candidates.sort_by(it => (-it.tally.fit(), it.sources.size, -it.tally.explained))

@@ -41,6 +41,18 @@ pub fn find(book: Casebook, tonight: Date, unexplained: [Stay]) -> List<Refuge> 
 
   claim every at in 1..result.size { result[at - 1].quiet_nights >= result[at].quiet_nights }
 
+  claim every room in book.building.rooms() {
+    if is_refuge(room, book, tonight, unexplained) {
+      any it in result { it.room == room }
+    }
+  }
+
+  // Nobody is sent where an ordinary sleeper would be disturbed, or beside a noise with no cause.
+  claim every it in result { not would_disturb(book.sources, it.room, tonight) }
+  claim every it in result {
+    every stay in unexplained { stay.room.steps_to(it.room) > 1 }
+  }
+
   // Nobody is sent where another guest has complained, or is known to be sleeping tonight.
   claim every it in result {
     every stay, mark in book.marks {
