@@ -13,30 +13,16 @@ fn weigh(take sources: List<Source>, marks: Marks) -> Candidate {
   Candidate { sources, tally }
 }
 
-// Whether `groups` pairs each of the first `count` sources with every later one.
-spec fn has_pairs(groups: [List<Source>], sources: [Source], count: Int) -> Bool {
-  every first in 0..count {
-    every second in first + 1..sources.size { groups.has([sources[first], sources[second]]) }
-  }
-}
-
 fn singles_and_pairs(sources: [Source]) -> List<List<Source>> {
   claim every source in sources { result.has([source]) }
-  claim has_pairs(result, sources, sources.size)
+  claim every first in 0..sources.size {
+    every second in first + 1..sources.size { result.has([sources[first], sources[second]]) }
+  }
 
   var groups = List<List<Source>>()
   for at, first in sources {
-    invariant every source in sources[..at] { groups.has([source]) }
-    invariant has_pairs(groups, sources, at)
-
     groups.push([first])
-    for later in at + 1..sources.size {
-      invariant every source in sources[..at + 1] { groups.has([source]) }
-      invariant has_pairs(groups, sources, at)
-      invariant every done in at + 1..later { groups.has([first, sources[done]]) }
-
-      groups.push([first, sources[later]])
-    }
+    for later in at + 1..sources.size { groups.push([first, sources[later]]) }
   }
 
   groups
