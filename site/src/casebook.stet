@@ -16,6 +16,7 @@ pub type Casebook {
   pub readonly building: Building,
   pub readonly sources: List<Source> = [],
   pub readonly marks: Marks = Map(),
+  highest_id: Int = 0,
 } where sources.size <= max_sources
   // Nothing that counts toward a ranking is out of sight.
   claim every stay, _ in @marks { @building.has_room(stay.room) }
@@ -61,10 +62,11 @@ pub fn Casebook.last_painted_night(self) -> Date? { @marks.map((stay, _) => stay
 
 pub fn Casebook.source(self, id: Int) -> Source? { @sources.first_where(source => source.id == id) }
 
+// A removed source's id isn't given out again, since another tab may still have its form open.
 pub fn Casebook.unused_id(self) -> Int {
   claim every source in @sources { source.id != result }
 
-  var id = 1
+  var id = @highest_id + 1
   while @sources.any(source => source.id == id) { id += 1 }
   id
 }
@@ -76,6 +78,7 @@ pub fn Casebook.put_source(edit self, take source: Source) {
     @sources[at] = source
   } else {
     if @sources.size == max_sources { fail Refusal.too_many_sources }
+    @highest_id = max(@highest_id, source.id)
     @sources.push(source)
   }
 }

@@ -1,4 +1,4 @@
-import test_tabs { css }
+import test_tabs { css, open_tab }
 import ./steps { loud_rooms, open_inn, tile }
 
 with test_tabs
@@ -61,4 +61,15 @@ test "the form offers the loudness that fits best" {
   tab.click("Try 63 dB: fits 50%, with 3 false alarms")
   expect tab.is_visible("Room 212: disturbed, explained")
   expect tab.is_disabled("No other loudness fits better")
+}
+
+test "a form that's left open doesn't overwrite a source that another tab has added" {
+  desk = open_inn()
+  desk.click("Change Fan")
+  office = open_tab("/")
+  for button in ["Change Fan", "Remove", "Add a source"] { office.click(button) }
+  office.type("Kind", "boiler")
+  office.click("Save source")
+  desk.click("Save source")
+  expect desk.texts(css(".source strong")) == ["Pump", "Bar", "Boiler", "Fan"]
 }
