@@ -6,7 +6,7 @@ h1 { margin: 0; display: flex; align-items: center; gap: 0.5rem; font-size: 1.35
 .page > .alert { margin-bottom: 1rem; }
 
 main { display: grid; grid-template-columns: minmax(0, 1fr) clamp(26rem, 35vw, 30rem); grid-template-rows: auto 1fr; gap: 1rem; align-items: start; }
-.findings { display: grid; grid-template-columns: minmax(0, 1fr); grid-row: span 2; gap: 1rem; }
+.findings { display: grid; grid-template-columns: minmax(0, 1fr); grid-row: span 2; gap: 1rem; outline: none; }
 
 .stage {
   display: grid;

@@ -33,7 +33,8 @@ view Page() {
     }
     <main>
       <Stage/>
-      <div class="findings">
+      // This takes the focus when the form closes.
+      <div class="findings" tabindex="-1">
         if drafting.draft is some(draft) {
           <SourceForm key={draft.id} draft={draft}/>
         } else {

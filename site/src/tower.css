@@ -1,5 +1,10 @@
 .scroller { overflow-x: auto; padding: 0.75rem 1.5rem 1rem 0; }
 
+/* A tall hotel scrolls by itself, so that the brushes and the verdict stay in view. */
+@media screen and (min-width: 44rem) {
+  .scroller { max-height: max(42rem, 100dvh - 18rem); }
+}
+
 .tower {
   display: grid;
   gap: var(--storey-gap);
