@@ -35,3 +35,14 @@ test "the page says so when no room will do" {
   book.put_source(Source { ..book.sources[2], loudness: 90 })
   expect open_case(book).is_visible("No room is safe for a light sleeper tonight.")
 }
+
+test "the advice doesn't depend on the candidate or the night that's showing" {
+  tab = open_inn()
+  for source in ["Pump", "Bar"] { tab.click("{source} active on Mon, Mar 1") }
+  tab.click(css(".sleepers button"))
+  before = tab.texts(css(".sleepers li"))
+  expect tab.texts(css(".sleepers strong")).has("109")
+  tab.click(css(".row-link", text: "Fan"))
+  tab.click("Sat, Feb 27: 1 disturbed")
+  expect tab.texts(css(".sleepers li")) == before
+}

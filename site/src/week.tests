@@ -34,3 +34,11 @@ test "tonight lasts until six in the morning" {
   expect tab.name_of(css(".night:nth-child(8)")) == "Tue, Mar 2: not painted"
   expect tab.is_visible("Sun, Feb 28: 10 disturbed")
 }
+
+test "a night's bar is in proportion to its marks" {
+  tab = open_tab("/")
+  for (mark, count) in [("disturbed", 3), ("quiet", 10), ("empty", 4)] {
+    expect tab.attribute(css(".night:nth-child(4) [data-mark={mark}]"), "style")
+      == "flex-grow: {count};"
+  }
+}
