@@ -1,5 +1,6 @@
+import json
 import test_tabs { BrowserTab, css, open_blank_tab, open_tab, role }
-import ./steps { open_inn, rooms_marked, tile }
+import ./steps { inn, open_inn, rooms_marked, tile }
 
 with test_tabs
 
@@ -58,6 +59,23 @@ test "a case goes through a file to another browser, and a wrong file changes no
   home.type(css("[type=file]"), "inn.json")
   home.click("Replace")
   expect home.texts(css(".sum")) == ["3 explained + 2 unexplained = 5 complaints"]
+}
+
+test "sources can be added to a case file that has used up its ids" {
+  text = json.encode(inn()).replace(`"highest_id":3`, `"highest_id":9223372036854775807`)
+  expect text != json.encode(inn())
+  tab = open_tab("/")
+  tab.add_file("inn.json", "application/json", text.bytes)
+  tab.type(css("[type=file]"), "inn.json")
+  tab.click("Replace")
+  for kind in ["boiler", "laundry"] {
+    tab.click("Add a source")
+    tab.type("Kind", kind)
+    tab.click("Save source")
+  }
+
+  tab.reload()
+  expect tab.texts(css(".source strong")) == ["Pump", "Bar", "Fan", "Boiler", "Laundry"]
 }
 
 test "the example replaces a case only if that's confirmed" {

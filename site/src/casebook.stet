@@ -8,6 +8,10 @@ import ./source { Source }
 // Every pair is weighed again after each change, and this many sources make 435 pairs.
 pub const max_sources = 30
 
+// Only a file that was edited by hand has an id above this, which leaves room for one more id than
+// there can be sources.
+const last_counted_id = Int.max_value() - max_sources - 1
+
 pub type Refusal = too_many_sources | outside_building
 
 pub type Casebook {
@@ -63,11 +67,21 @@ pub fn Casebook.last_painted_night(self) -> Date? { @marks.map((stay, _) => stay
 pub fn Casebook.source(self, id: Int) -> Source? { @sources.first_where(source => source.id == id) }
 
 // A removed source's id isn't given out again, since another tab may still have its form open.
+// If a file has used up the ids, the last few are shared out instead.
 pub fn Casebook.unused_id(self) -> Int {
   claim every source in @sources { source.id != result }
+  claim if @highest_id <= last_counted_id { result > @highest_id }
+  claim never panics
+  claim terminates
 
-  var id = @highest_id + 1
-  while @sources.any(source => source.id == id) { id += 1 }
+  first = min(@highest_id, last_counted_id) + 1
+  var id = first
+  while @sources.any(source => source.id == id) {
+    invariant id - first <= @sources.count(source => source.id < id)
+
+    id += 1
+  }
+
   id
 }
 
@@ -84,7 +98,11 @@ pub fn Casebook.put_source(edit self, take source: Source) {
 }
 
 pub fn Casebook.remove_source(edit self, id: Int) {
-  if @sources.find_where(source => source.id == id) is some(at) { _ = @sources.remove(at) }
+  if @sources.find_where(source => source.id == id) is some(at) {
+    // A file's highest_id may be missing, or too low.
+    @highest_id = max(@highest_id, id)
+    _ = @sources.remove(at)
+  }
 }
 
 pub fn Casebook.set_active(edit self, id: Int, night: Date, is_active: Bool) {

@@ -53,3 +53,30 @@ test "a source is refused outside the building, or past the limit" {
   book.put_source(pump_in(307, 60))
   expect book.sources.size == 30 and book.sources[0].loudness == 60
 }
+
+// The inn, as a file that somebody has edited to have these ids.
+fn edited_inn(highest_id: Int, pump_id: Int) -> Casebook {
+  text = json.encode(inn())
+    .replace(`"highest_id":307`, "\"highest_id\":{highest_id}")
+    .replace(`"id":307`, "\"id\":{pump_id}")
+  json.try_decode<Casebook>(text) else panic("the edited file was refused")
+}
+
+test "a case file with extreme ids can still be filled with sources" {
+  (least, most) = (Int.min_value(), Int.max_value())
+  highest_id = each(most, most - 1, most - 20, most - 40, least, -1)
+  var book = edited_inn(highest_id, each(1, most, least))
+  expect book.highest_id == highest_id
+  for _ in 1..max_sources {
+    book.put_source(Source { ..pump_in(101, 40), id: book.unused_id() })
+  }
+
+  expect book.sources.size == max_sources
+  expect json.try_decode<Casebook>(json.encode(book)) == book
+}
+
+test "a removed source's id isn't given out again, even if the file's highest_id was too low" {
+  var book = edited_inn(each(0, 1), 1)
+  book.remove_source(1)
+  expect book.unused_id() == 2
+}
