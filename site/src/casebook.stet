@@ -35,6 +35,17 @@ pub fn Casebook.new(hotel: Str, building: Building) -> Casebook { Casebook { hot
 
 // Gives these rooms a mark for one night, or with none, erases theirs.
 pub fn Casebook.paint(edit self, night: Date, rooms: [Room], mark: Mark?) {
+  claim every room in rooms {
+    if @building.has_room(room) { @marks.get(Stay { night, room }) == mark }
+  }
+
+  // The other nights and the other rooms stay as they were.
+  claim every stay: Stay {
+    (stay.night == night and rooms.has(stay.room)) or @marks.get(stay) == (old @marks).get(stay)
+  }
+
+  claim identical(self, Casebook { ..old self, marks: @marks })
+
   for room in rooms {
     if @building.has_room(room) { @set_mark(Stay { night, room }, mark) }
   }
@@ -51,6 +62,12 @@ fn Casebook.set_mark(edit self, stay: Stay, mark: Mark?) {
 }
 
 pub fn Casebook.clear_night(edit self, night: Date) {
+  claim every stay: Stay {
+    @marks.get(stay) == if stay.night == night { none } else { (old @marks).get(stay) }
+  }
+
+  claim identical(self, Casebook { ..old self, marks: @marks })
+
   @marks.retain((stay, _) => stay.night != night)
 }
 
@@ -85,8 +102,22 @@ pub fn Casebook.unused_id(self) -> Int {
   id
 }
 
+// Every source with another id is in both lists, unchanged.
+spec fn differ_only_at(id: Int, some_sources: [Source], others: [Source]) -> Bool {
+  (every source in some_sources { source.id == id or others.has(source) })
+    and (every source in others { source.id == id or some_sources.has(source) })
+}
+
 // Adds a source, or replaces the one that has its id.
 pub fn Casebook.put_source(edit self, take source: Source) {
+  spec given = old source
+  spec has_place = old @sources.size < max_sources or (old @sources).any(it => it.id == given.id)
+  claim succeeds == (@building.has(given.spot) and has_place)
+  claim if fails { identical(self, old self) } else { @sources.has(given) }
+  claim differ_only_at(given.id, @sources, old @sources)
+  claim identical(@marks, old @marks) and @building == old @building
+  claim @highest_id >= old @highest_id
+
   if not @building.has(source.spot) { fail Refusal.outside_building }
   if @sources.find_where(other => other.id == source.id) is some(at) {
     @sources[at] = source
@@ -98,6 +129,12 @@ pub fn Casebook.put_source(edit self, take source: Source) {
 }
 
 pub fn Casebook.remove_source(edit self, id: Int) {
+  claim every source in @sources { source.id != id }
+  claim differ_only_at(id, @sources, old @sources)
+  claim identical(@marks, old @marks) and @building == old @building
+  claim @highest_id >= old @highest_id
+  claim if (old @sources).any(source => source.id == id) { @highest_id >= id }
+
   if @sources.find_where(source => source.id == id) is some(at) {
     // A file's highest_id may be missing, or too low.
     @highest_id = max(@highest_id, id)
@@ -107,6 +144,21 @@ pub fn Casebook.remove_source(edit self, id: Int) {
 
 pub fn Casebook.set_active(edit self, id: Int, night: Date, is_active: Bool) {
   claim every source in @sources { source.id != id or source.nights_off.has(night) != is_active }
+
+  // Its other nights stay as they were, and so does everything else.
+  claim @sources.size == old @sources.size
+  claim every at, before in old @sources {
+    every date: Date {
+      (before.id == id and date == night)
+        or @sources[at].nights_off.has(date) == before.nights_off.has(date)
+    }
+  }
+
+  claim every at, before in old @sources {
+    identical(@sources[at], Source { ..before, nights_off: @sources[at].nights_off })
+  }
+
+  claim identical(self, Casebook { ..old self, sources: @sources })
 
   at = @sources.find_where(source => source.id == id) else return
   edit nights_off = @sources[at].nights_off
@@ -119,7 +171,12 @@ pub fn Casebook.rebuild(edit self, building: Building) {
     if building.has_room(stay.room) { @marks.get(stay) == mark }
   }
 
+  claim every stay, mark in @marks { (old @marks).get(stay) == mark }
+  claim @building == building
   claim @sources.size == old @sources.size
+  claim every at, before in old @sources {
+    identical(@sources[at], Source { ..before, spot: @sources[at].spot })
+  }
 
   sources =
     @sources.map(source => Source { ..source, spot: moved(source.spot, @building, building) })

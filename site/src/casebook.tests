@@ -42,6 +42,15 @@ test "a casebook reads back, unless it has a mark outside its building" {
   expect json.try_decode<Casebook>(text.replace(`"floor":3`, `"floor":4`)) is none
 }
 
+test "a case file is refused if two sources share an id, or one is outside or too loud" {
+  var book = inn()
+  book.put_source(pump_in(101, 50))
+  (good, bad) =
+    each((`"id":101`, `"id":307`), (`"level":3`, `"level":5`), (`"loudness":50`, `"loudness":91`))
+  expect json.try_decode<Casebook>(json.encode(book)) == book
+  expect json.try_decode<Casebook>(json.encode(book).replace(good, bad)) is none
+}
+
 test "a source is refused outside the building, or past the limit" {
   var book = inn()
   expect book.put_source(pump_in(109, 40)) fails Refusal.outside_building
