@@ -59,6 +59,9 @@ pub fn Building.has_room(self, room: Room) -> Bool { room.floor <= @floors and r
 
 pub fn Building.room_at(self, spot: Spot) -> Room? {
   claim if result is some(room) { @has_room(room) and room.spot() == spot }
+  claim every room: Room {
+    if @has_room(room) and room.spot() == spot { result == room }
+  }
 
   if spot.row == :corridor { return none }
   room = Room { floor: try Floor.of(spot.level), bay: spot.bay, is_front: spot.row == :front }
@@ -67,9 +70,27 @@ pub fn Building.room_at(self, spot: Spot) -> Room? {
 
 // Every room, in the order of their numbers.
 pub fn Building.rooms(self) -> List<Room> {
+  claim every room: Room { result.has(room) == @has_room(room) }
+  claim every later in 0..result.size {
+    every earlier in 0..later { result[earlier].number() < result[later].number() }
+  }
+
   var rooms = List<Room>()
   for floor in 1..=@floors {
+    invariant every room: Room {
+      rooms.has(room) == (room.floor < floor and room.bay <= @bays)
+    }
+
     for bay in 1..=@bays {
+      invariant every room: Room {
+        rooms.has(room)
+          == if room.floor == floor {
+            room.bay < bay
+          } else {
+            room.floor < floor and room.bay <= @bays
+          }
+      }
+
       rooms.push(Room { floor, bay, is_front: true })
       rooms.push(Room { floor, bay, is_front: false })
     }

@@ -14,6 +14,14 @@ pub data Refuge { room: Room, decibels: Int, quiet_nights: Int }
 // `unexplained` has the complaints whose cause is unknown, so the rooms round them are in doubt.
 // Every source that's active tonight counts, and not just those that fit the complaints.
 fn is_refuge(room: Room, book: Casebook, tonight: Date, unexplained: [Stay]) -> Bool {
+  // There's no other reason to hold a room back.
+  claim result
+    or total_power(book.sources, room.spot(), tonight) >= sound.power(waking_level)
+    or (any stay in unexplained { stay.room.steps_to(room) <= 1 })
+    or any stay, mark in book.marks {
+      stay.room == room and (mark == :disturbed or (mark == :quiet and stay.night == tonight))
+    }
+
   total_power(book.sources, room.spot(), tonight) < sound.power(waking_level)
     and book.marks.get(Stay { night: tonight, room }) != :quiet
     and not unexplained.any(stay => stay.room.is_near(room))
@@ -41,11 +49,15 @@ pub fn find(book: Casebook, tonight: Date, unexplained: [Stay]) -> List<Refuge> 
 
   claim every at in 1..result.size { result[at - 1].quiet_nights >= result[at].quiet_nights }
 
-  claim every room in book.building.rooms() {
-    if is_refuge(room, book, tonight, unexplained) {
+  // Each safe room in the building is offered, and just once.
+  claim every room: Room {
+    if book.building.has_room(room) and is_refuge(room, book, tonight, unexplained) {
       any it in result { it.room == room }
     }
   }
+
+  claim every it in result { book.building.has_room(it.room) }
+  claim result.all_distinct(it => it.room)
 
   // Nobody is sent where an ordinary sleeper would be disturbed, or beside a noise with no cause.
   claim every it in result { not would_disturb(book.sources, it.room, tonight) }
