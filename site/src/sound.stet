@@ -47,6 +47,25 @@ pub proof fn no_detour_is_louder(from: Spot, neighbor: Spot, to: Spot) {
   }
 }
 
+// Nor does a route cut a corner: it's a route to some neighbor, and then one real step.
+pub proof fn a_route_is_made_of_steps(from: Spot, to: Spot) {
+  require from != to
+  claim any neighbor: Spot {
+    step_loss(neighbor, to) == route(from, to).loss() - route(from, neighbor).loss()
+  }
+
+  before = step_back(from, to)
+  prove step_loss(before, to) == route(from, to).loss() - route(from, before).loss()
+}
+
+spec fn step_back(from: Spot, to: Spot) -> Spot {
+  if from.level < to.level { return Spot { ..to, level: to.level - 1 } }
+  if from.level > to.level { return Spot { ..to, level: to.level + 1 } }
+  if to.row != :corridor and route(from, to).doors > 0 { return Spot { ..to, row: :corridor } }
+  if from.bay < to.bay { return Spot { ..to, bay: to.bay - 1 } }
+  if from.bay > to.bay { Spot { ..to, bay: to.bay + 1 } } else { from }
+}
+
 // Decibels don't add up, but power does. This is in hundredths of the power of 0 dB, and is whole
 // so that a sum never depends on its order.
 pub type Power = Int where 0 <= it <= 100_000_000_000
@@ -59,11 +78,20 @@ const powers: List<Power> =
 // A sound that has fallen below 0 dB is gone.
 pub fn power(decibels: Int) -> Power {
   require decibels <= max_decibels
+  claim (result == 0) == (decibels < 0)
 
   if decibels < 0 { 0 } else { powers[decibels] }
 }
 
+pub proof fn louder_is_more_powerful(softer: Int, louder: Int) {
+  require softer < louder, 0 <= louder <= max_decibels
+  claim power(softer) < power(louder)
+}
+
 // This rounds down, so a level never reads as being at a threshold that it hasn't reached.
 pub fn decibels(total_power: Int) -> Int {
+  claim 0 <= result <= max_decibels
+  claim every level in 1..=max_decibels { (result >= level) == (total_power >= power(level)) }
+
   max(0, powers.partition_point(step => step <= total_power) - 1)
 }

@@ -49,15 +49,28 @@ fn Source.origin(self, target: Spot) -> Spot {
 
 pub fn Source.is_at(self, spot: Spot) -> Bool { @origin(spot) == spot }
 
-pub fn Source.route_to(self, spot: Spot) -> Route { sound.route(@origin(spot), spot) }
+// The decibels that reach a spot while the source is running. This is what the claims go by.
+pub spec fn Source.decibels_at(self, spot: Spot) -> Int {
+  level = if @kind is :elevator | :pipe { spot.level } else { @spot.level }
+  @loudness - sound.route(Spot { level, bay: @spot.bay, row: @spot.row }, spot).loss()
+}
+
+pub fn Source.route_to(self, spot: Spot) -> Route {
+  claim result.loss() == @loudness - @decibels_at(spot)
+
+  sound.route(@origin(spot), spot)
+}
 
 pub fn Source.power_at(self, spot: Spot, night: Date) -> Power {
   claim if @nights_off.has(night) { result == 0 }
+  claim if not @nights_off.has(night) { result == sound.power(@decibels_at(spot)) }
 
   if @is_active(night) { sound.power(@loudness - @route_to(spot).loss()) } else { 0 }
 }
 
 pub fn total_power(sources: [Source], spot: Spot, night: Date) -> Int {
+  claim every source in sources { result >= source.power_at(spot, night) }
+
   sources.sum(source => source.power_at(spot, night))
 }
 
@@ -65,10 +78,21 @@ pub fn level_at(sources: [Source], spot: Spot, night: Date) -> Int {
   sound.decibels(total_power(sources, spot, night))
 }
 
+pub spec fn Source.disturbs_alone(self, room: Room, night: Date) -> Bool {
+  not @nights_off.has(night) and @decibels_at(room.spot()) >= 30
+}
+
 pub fn would_disturb(sources: [Source], room: Room, night: Date) -> Bool {
   claim if result {
     any source in sources { not source.nights_off.has(night) }
   }
+
+  // One running source that's loud enough will do, whatever the others are doing.
+  claim every source in sources { result or not source.disturbs_alone(room, night) }
+  claim if sources.size == 1 { result == sources[0].disturbs_alone(room, night) }
+
+  // It agrees with the level that the page shows for the room.
+  claim result == (level_at(sources, room.spot(), night) >= disturbing_level)
 
   total_power(sources, room.spot(), night) >= sound.power(disturbing_level)
 }
@@ -78,4 +102,13 @@ pub proof fn an_idle_partner_adds_nothing(idle: Source, partner: Source, room: R
   require idle.nights_off.has(night)
   claim would_disturb([idle, partner], room, night) == would_disturb([partner], room, night)
   claim would_disturb([partner, idle], room, night) == would_disturb([partner], room, night)
+}
+
+// Two equal sounds are 3 dB louder than one.
+pub proof fn two_sources_add_up(one: Source, other: Source, room: Room, night: Date) {
+  require not one.nights_off.has(night), not other.nights_off.has(night)
+
+  spec levels = (one.decibels_at(room.spot()), other.decibels_at(room.spot()))
+  claim if min(levels.0, levels.1) >= 27 { would_disturb([one, other], room, night) }
+  claim if max(levels.0, levels.1) < 27 { not would_disturb([one, other], room, night) }
 }

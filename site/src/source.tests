@@ -17,6 +17,12 @@ test "two sources can disturb a room that neither does alone" {
   expect would_disturb([left, right], room(103), march(1))
 }
 
+test "any number of sources add up" {
+  pumps = List.filled(10, pump_in(101, 31))
+  levels = [0, 1, 2, 3, 4, 10].map(count => level_at(pumps[..count], room(103).spot(), march(1)))
+  expect levels == [0, 24, 27, 28, 30, 34]
+}
+
 test "an elevator is as loud on every floor" {
   elevator = Source { ..pump_in(101, 40), kind: :elevator }
   expect level_at([elevator], room(each(103, 903)).spot(), march(1)) == 33
