@@ -23,6 +23,8 @@ table finding_for(mark: Mark, is_loud: Bool) -> Finding {
 pub fn judge(sources: [Source], stay: Stay, mark: Mark) -> Finding {
   claim (result == :no_evidence) == (mark == :empty)
   claim (result is :explained | :unexplained) == (mark == :disturbed)
+  claim (result is :explained | :false_alarm)
+    == (mark != :empty and would_disturb(sources, stay.room, stay.night))
   claim if result == :explained {
     any source in sources { not source.nights_off.has(stay.night) }
   }
@@ -37,12 +39,20 @@ spec fn count_loud(entries: [MapEntry<Stay, Mark>], mark: Mark, sources: [Source
   entries.count(it => it.value == mark and would_disturb(sources, it.key.room, it.key.night))
 }
 
+spec fn count_found(entries: [MapEntry<Stay, Mark>], finding: Finding, sources: [Source]) -> Int {
+  entries.count(it => judge(sources, it.key, it.value) == finding)
+}
+
 pub fn tally(sources: [Source], marks: Marks) -> Tally {
   claim result.explained + result.unexplained == marks.count((_, mark) => mark == :disturbed)
 
   // An empty room is in none of the counts.
   claim result.explained == count_loud(marks.entry_list(), :disturbed, sources)
   claim result.false_alarms == count_loud(marks.entry_list(), :quiet, sources)
+
+  // These are the sizes of the lists that `stays_found` gives.
+  claim result.unexplained == count_found(marks.entry_list(), :unexplained, sources)
+  claim result.false_alarms == count_found(marks.entry_list(), :false_alarm, sources)
 
   var counts = Tally {}
   for stay, mark in marks {
@@ -51,6 +61,8 @@ pub fn tally(sources: [Source], marks: Marks) -> Tally {
     invariant counts.explained + counts.unexplained == seen.count(it => it.value == :disturbed)
     invariant counts.explained == count_loud(seen, :disturbed, sources)
     invariant counts.false_alarms == count_loud(seen, :quiet, sources)
+    invariant counts.unexplained == count_found(seen, :unexplained, sources)
+    invariant counts.false_alarms == count_found(seen, :false_alarm, sources)
 
     match judge(sources, stay, mark) {
       :explained => counts.explained += 1
@@ -77,6 +89,12 @@ pub fn Tally.fit(self) -> Int {
 // The stays with this finding, newest first.
 pub fn stays_found(finding: Finding, sources: [Source], marks: Marks) -> List<Stay> {
   claim result.size == marks.count((stay, mark) => judge(sources, stay, mark) == finding)
+  claim every stay, mark in marks { result.has(stay) == (judge(sources, stay, mark) == finding) }
+  claim every stay in result { marks.has(stay) }
+  claim result.all_distinct(stay => stay)
+  claim every at in 1..result.size {
+    result[at - 1].night.day_number() >= result[at].night.day_number()
+  }
 
   var stays = List<Stay>()
   for stay, mark in marks {
