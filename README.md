@@ -35,7 +35,7 @@ Its figures are plausible round numbers, and weren't measured in a building. Tak
 - Each level has one corridor, with rooms on both sides. A hotel can have up to 30 guest floors of 40 rooms, and 30 sources.
 - Sound takes its easiest route. It loses 8 dB at a floor, 7 at a wall, 5 at a door, and 4 along each room's width of corridor. An elevator or a pipe riser is as loud on every level.
 - The power of several sources adds up. 30 dB disturbs a guest, and 25 dB wakes a light sleeper.
-- Fit is `explained / (complaints + false alarms)`, rounded down. A false alarm is a confirmed quiet room that the candidate would have disturbed. A single source wins a tie with a pair.
+- Fit is `explained / (complaints + false alarms)`, rounded down, but at least 1% if anything is explained. A false alarm is a confirmed quiet room that the candidate would have disturbed. A single source wins a tie with a pair.
 - Rooms for light sleepers are ordered by confirmed quiet nights, then by tonight's level, and then by distance from an unexplained complaint.
 
 ## What's proved

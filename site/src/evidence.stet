@@ -77,13 +77,17 @@ pub fn tally(sources: [Source], marks: Marks) -> Tally {
 
 // The explained complaints, as a percentage of all complaints and false alarms. Rooms that were
 // rightly quiet are left out, or a source that reaches nobody would score well in a quiet hotel.
+// It's rounded down, but not to 0, so that explaining something always beats explaining nothing.
 pub fn Tally.fit(self) -> Int {
   claim 0 <= result <= 100
   claim (result == 100) == (@explained > 0 and @unexplained == 0 and @false_alarms == 0)
-  claim if @explained == 0 { result == 0 }
+  claim (result == 0) == (@explained == 0)
+  spec counted = @explained + @unexplained + @false_alarms
+  claim if result > 0 { 100 * @explained < (result + 1) * counted }
+  claim if result > 1 { result * counted <= 100 * @explained }
 
   if @explained == 0 { return 0 }
-  100 * @explained / (@explained + @unexplained + @false_alarms)
+  max(1, 100 * @explained / (@explained + @unexplained + @false_alarms))
 }
 
 // The stays with this finding, newest first.

@@ -29,3 +29,4 @@ test "a quiet room counts against a source, but an empty one doesn't" {
 
 expect Tally {}.fit() == 0
 expect Tally { explained: 999, unexplained: 1 }.fit() == 99
+expect Tally { explained: 1, unexplained: 999 }.fit() == 1

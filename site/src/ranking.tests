@@ -1,5 +1,5 @@
 import ./evidence { Mark }
-import ./fixtures { march, painted, pump_in, room }
+import ./fixtures { march, painted, pump_in, room, stay }
 
 fn fits(candidates: [Candidate]) -> List<Text> {
   candidates.map(candidate => "{candidate.name()}: {candidate.tally.fit()}")
@@ -27,6 +27,17 @@ test "there's no leader until something is explained" {
   expect leader(rank([], two_clusters())) is none
   expect leader(rank([pump_in(901, 37)], two_clusters())) is none
   expect leader(rank(three_pumps(), two_clusters()))?.name() == "Pump 119 + Pump 101"
+}
+
+test "a pair that explains one complaint among hundreds beats the sources that explain none" {
+  var marks = painted([(1, 103, :disturbed)])
+  for day in 1..=30 {
+    for number in 901..=910 { marks[stay(day, number)] = :disturbed }
+  }
+
+  ranked = rank([pump_in(101, 34), pump_in(105, 34)], marks)
+  expect leader(ranked)?.name() == "Pump 101 + Pump 105"
+  expect fits(shortlist(ranked)) == ["Pump 101 + Pump 105: 1", "Pump 101: 0", "Pump 105: 0"]
 }
 
 // These are small, so that generated sources and marks often meet.
