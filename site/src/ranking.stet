@@ -13,22 +13,64 @@ fn weigh(take sources: List<Source>, marks: Marks) -> Candidate {
   Candidate { sources, tally }
 }
 
+// One of the sources, or two from different places in their list.
+spec fn is_drawn_from(group: [Source], sources: [Source]) -> Bool {
+  any first in 0..sources.size {
+    identical(group, [sources[first]]) or any second in first + 1..sources.size {
+      identical(group, [sources[first], sources[second]])
+    }
+  }
+}
+
+// This is the same for a pair whichever way round it is.
+spec fn lineup(group: [Source]) -> (Int, Int) {
+  (one, other) = (group.first()?.id else 0, group.last()?.id else 0)
+  (min(one, other), max(one, other))
+}
+
 fn singles_and_pairs(sources: [Source]) -> List<List<Source>> {
   claim every source in sources { result.has([source]) }
   claim every first in 0..sources.size {
     every second in first + 1..sources.size { result.has([sources[first], sources[second]]) }
   }
 
+  claim every group in result { is_drawn_from(group, sources) }
+  claim if sources.all_distinct(source => source.id) { result.all_distinct(group => lineup(group)) }
+
   var groups = List<List<Source>>()
   for at, first in sources {
+    invariant every group in groups {
+      group.size > 0 and sources[..at].any(it => it.id == group[0].id)
+    }
+
     groups.push([first])
-    for later in at + 1..sources.size { groups.push([first, sources[later]]) }
+    for later in at + 1..sources.size {
+      invariant every group in groups {
+        group.size > 0
+          and (sources[..at].any(it => it.id == group[0].id)
+            or (group[0].id == first.id and sources[..later].any(it => it.id == group.last()?.id)))
+      }
+
+      groups.push([first, sources[later]])
+    }
   }
 
   groups
 }
 
 // The best fit comes first. A tie goes to a single source, and then to whichever explains more.
+spec fn beats(one: Candidate, other: Candidate) -> Bool {
+  if one.tally.fit() != other.tally.fit() { return one.tally.fit() > other.tally.fit() }
+  if one.sources.size != other.sources.size { return one.sources.size < other.sources.size }
+  one.tally.explained > other.tally.explained
+}
+
+spec fn is_best_first(candidates: [Candidate]) -> Bool {
+  every later in 0..candidates.size {
+    every earlier in 0..later { not beats(candidates[later], candidates[earlier]) }
+  }
+}
+
 pub fn rank(sources: [Source], marks: Marks) -> List<Candidate> {
   spec complaints = marks.count((_, mark) => mark == :disturbed)
   claim every it in result { it.tally.explained + it.tally.unexplained == complaints }
@@ -37,6 +79,14 @@ pub fn rank(sources: [Source], marks: Marks) -> List<Candidate> {
   claim every group in singles_and_pairs(sources) {
     any it in result { identical(it.sources, group) }
   }
+
+  // No source is paired with itself, and no candidate comes twice.
+  claim every it in result { is_drawn_from(it.sources, sources) }
+  claim if sources.all_distinct(source => source.id) {
+    result.all_distinct(it => lineup(it.sources))
+  }
+
+  claim is_best_first(result)
 
   var candidates = singles_and_pairs(sources).map(group => weigh(group, marks))
   candidates.sort_by(it => (-it.tally.fit(), it.sources.size, -it.tally.explained))
