@@ -93,9 +93,24 @@ pub fn rank(sources: [Source], marks: Marks) -> List<Candidate> {
   candidates
 }
 
+spec fn earns_its_place(candidate: Candidate, ranked: [Candidate]) -> Bool {
+  candidate.sources.size == 1 or every single in ranked {
+    if single.sources.size == 1 and candidate.sources.any(it => it.id == single.sources[0].id) {
+      candidate.tally.fit() > single.tally.fit()
+    }
+  }
+}
+
 // Leaves out each pair that fits no better than one of its sources does alone. Otherwise the top of
 // the ranking would be the real culprit, paired in turn with every harmless machine.
 pub fn shortlist(ranked: [Candidate]) -> List<Candidate> {
+  claim identical(result, ranked.filter(it => earns_its_place(it, ranked)))
+
+  // Whatever is left out, something that fits as well is still there.
+  claim every it in ranked {
+    any kept in result { kept.tally.fit() >= it.tally.fit() }
+  }
+
   singles = ranked.filter(it => it.sources.size == 1)
   ranked.filter(it => it.sources.size == 1 or singles.all(single => not outdoes(single, it)))
 }
@@ -106,5 +121,27 @@ fn outdoes(single: Candidate, pair: Candidate) -> Bool {
 
 // The best candidate that explains anything at all.
 pub fn leader(ranked: [Candidate]) -> Candidate? {
+  claim (result is none) == every it in ranked { it.tally.explained == 0 }
+  claim if result is some(best) {
+    best.tally.explained > 0 and any it in ranked { identical(it, best) }
+  }
+
+  claim if is_best_first(ranked) and result is some(best) {
+    every it in ranked { not beats(it, best) }
+  }
+
   ranked.first_where(candidate => candidate.tally.explained > 0)
+}
+
+// The verdict and the table never disagree.
+pub proof fn the_leader_tops_the_shortlist(ranked: [Candidate]) {
+  require is_best_first(ranked)
+  claim if leader(ranked) is some(best) { identical(shortlist(ranked).first(), some(best)) }
+
+  if leader(ranked) is some(best) {
+    prove ranked[0].tally.explained > 0
+    prove identical(best, ranked[0])
+    prove earns_its_place(ranked[0], ranked)
+    filter_join(ranked[..1], ranked[1..], it => earns_its_place(it, ranked))
+  }
 }
