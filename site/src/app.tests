@@ -1,7 +1,8 @@
 import test_tabs { css, open_tab }
 import ./building { Building, max_bays, max_floors }
-import ./casebook { Casebook, max_sources }
+import ./casebook { Casebook }
 import ./fixtures { pump_in }
+import ./source { max_sources }
 import ./steps { february, open_case, open_inn, tile }
 
 with test_tabs

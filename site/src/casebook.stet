@@ -3,10 +3,7 @@ import json { Json }
 import time { Date }
 import ./building { Building, Room, Spot }
 import ./evidence { Mark, Marks, Stay }
-import ./source { Source }
-
-// Every pair is weighed again after each change, and this many sources make 435 pairs.
-pub const max_sources = 30
+import ./source { Source, max_sources }
 
 // Only a file that was edited by hand has an id above this, which leaves room for one more id than
 // there can be sources.

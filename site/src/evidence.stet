@@ -1,7 +1,7 @@
 // What the team has painted, and how well some sources account for it.
 import time { Date }
 import ./building { Room }
-import ./source { Source, would_disturb }
+import ./source { Source, max_sources, would_disturb }
 
 // One room on one night.
 pub data Stay { night: Date, room: Room }
@@ -35,7 +35,7 @@ pub fn judge(sources: [Source], stay: Stay, mark: Mark) -> Finding {
 pub data Tally { explained: Size = 0, unexplained: Size = 0, false_alarms: Size = 0 }
 
 // How many of these stays have this mark, and are within earshot of the sources.
-spec fn count_loud(entries: [MapEntry<Stay, Mark>], mark: Mark, sources: [Source]) -> Int {
+pub spec fn count_loud(entries: [MapEntry<Stay, Mark>], mark: Mark, sources: [Source]) -> Int {
   entries.count(it => it.value == mark and would_disturb(sources, it.key.room, it.key.night))
 }
 
@@ -44,6 +44,8 @@ spec fn count_found(entries: [MapEntry<Stay, Mark>], finding: Finding, sources: 
 }
 
 pub fn tally(sources: [Source], marks: Marks) -> Tally {
+  require sources.size <= max_sources
+  claim never panics
   claim result.explained + result.unexplained == marks.count((_, mark) => mark == :disturbed)
 
   // An empty room is in none of the counts.
@@ -92,7 +94,8 @@ pub fn Tally.fit(self) -> Int {
 
 // The stays with this finding, newest first.
 pub fn stays_found(finding: Finding, sources: [Source], marks: Marks) -> List<Stay> {
-  claim result.size == marks.count((stay, mark) => judge(sources, stay, mark) == finding)
+  require sources.size <= max_sources
+  claim result.size == count_found(marks.entry_list(), finding, sources)
   claim every stay, mark in marks { result.has(stay) == (judge(sources, stay, mark) == finding) }
   claim every stay in result { marks.has(stay) }
   claim result.all_distinct(stay => stay)
@@ -102,6 +105,14 @@ pub fn stays_found(finding: Finding, sources: [Source], marks: Marks) -> List<St
 
   var stays = List<Stay>()
   for stay, mark in marks {
+    spec seen = marks.entry_list()[..marks.size - _rest.size()]
+
+    invariant stays.size == count_found(seen, finding, sources)
+    invariant every listed in stays { marks.has(listed) and not _rest.has(listed) }
+    invariant every other, its_mark in marks {
+      _rest.has(other) or stays.has(other) == (judge(sources, other, its_mark) == finding)
+    }
+
     if judge(sources, stay, mark) == finding { stays.push(stay) }
   }
 

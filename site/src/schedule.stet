@@ -4,9 +4,8 @@ import icons { Icon }
 import time { Date }
 import extra/data_table { Query }
 import ./calendar
-import ./casebook { max_sources }
 import ./drafting
-import ./source { Source }
+import ./source { Source, max_sources }
 import ./store
 import ./symbols { KindIcon }
 

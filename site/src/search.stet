@@ -1,15 +1,43 @@
 // Works backward from the marks, to how loud a source would have to be, or where it would stand.
 import ./building { Building, Row, Spot, basement }
-import ./evidence { Marks, Tally }
+import ./evidence { Mark, Marks, Stay, Tally }
 import ./source { Loudness, Source, disturbing_level, max_loudness, min_loudness }
 
+part proofs/search
+
 pub data Guess { spot: Spot, loudness: Loudness, tally: Tally }
+
+// What the ranking would count for this source alone, at another loudness.
+spec fn tally_at(source: Source, loudness: Loudness, marks: Marks) -> Tally {
+  evidence.tally([Source { ..source, loudness }], marks)
+}
+
+spec fn is_no_better(tally: Tally, loudness: Loudness, best: Guess) -> Bool {
+  tally.fit() < best.tally.fit() or (tally.fit() == best.tally.fit() and loudness >= best.loudness)
+}
 
 // The softest setting at which this source fits best on its own. Each stay comes within earshot at
 // some loudness and stays there, so one pass over the marks is enough for every setting.
 pub fn tune(source: Source, marks: Marks) -> Guess {
+  spec complaints = marks.count((_, mark) => mark == :disturbed)
+  claim result.spot == source.spot
+  claim result.tally == tally_at(source, result.loudness, marks)
+  claim result.tally.explained + result.tally.unexplained == complaints
+  claim every other: Loudness { is_no_better(tally_at(source, other, marks), other, result) }
+
+  spec entries = marks.entry_list()
   var reached = List.filled(max_loudness + 1, Tally {}), tally = Tally {}
   for stay, mark in marks {
+    spec seen = entries[..marks.size - _rest.size()]
+
+    invariant reached.size == max_loudness + 1
+    invariant tally.explained == 0 and tally.false_alarms == 0
+    invariant tally.unexplained == seen.count(it => it.value == :disturbed)
+    invariant every at in 0..=max_loudness {
+      reached[at].explained == count_reached_at(at, seen, :disturbed, source)
+        and reached[at].false_alarms == count_reached_at(at, seen, :quiet, source)
+    }
+
     if mark == :disturbed { tally.unexplained += 1 }
     needed = disturbing_level + source.route_to(stay.room.spot()).loss()
     if needed > max_loudness or not source.is_active(stay.night) { continue }
@@ -19,9 +47,24 @@ pub fn tune(source: Source, marks: Marks) -> Guess {
 
   var best = Guess { spot: source.spot, loudness: min_loudness, tally }
   for loudness in min_loudness..=max_loudness {
+    invariant tally.explained == count_reached_by(loudness - 1, entries, :disturbed, source)
+    invariant tally.false_alarms == count_reached_by(loudness - 1, entries, :quiet, source)
+    invariant tally.explained + tally.unexplained == complaints
+    invariant best.spot == source.spot and best.loudness <= loudness
+    invariant best.tally.explained + best.tally.unexplained == complaints
+    invariant loudness == min_loudness or best.tally == tally_at(source, best.loudness, marks)
+    invariant every other: Loudness {
+      other >= loudness or is_no_better(tally_at(source, other, marks), other, best)
+    }
+
+    proof one_step_louder(loudness, entries, :disturbed, source)
+    proof one_step_louder(loudness, entries, :quiet, source)
+    proof reached_means_loud(loudness, entries, :disturbed, source)
+    proof reached_means_loud(loudness, entries, :quiet, source)
     tally.explained += reached[loudness].explained
     tally.unexplained -= reached[loudness].explained
     tally.false_alarms += reached[loudness].false_alarms
+    prove tally == tally_at(source, loudness, marks)
     if loudness == min_loudness or tally.fit() > best.tally.fit() {
       best = Guess { ..best, loudness, tally }
     }

@@ -6,6 +6,9 @@ import ./sound { Power, Route }
 // A sound of this many decibels disturbs an ordinary sleeper.
 pub const disturbing_level = 30
 
+// Every pair is weighed again after each change, and this many sources make 435 pairs.
+pub const max_sources = 30
+
 pub const min_loudness = 30
 pub const max_loudness = 90
 
@@ -69,6 +72,8 @@ pub fn Source.power_at(self, spot: Spot, night: Date) -> Power {
 }
 
 pub fn total_power(sources: [Source], spot: Spot, night: Date) -> Int {
+  require sources.size <= max_sources
+  claim never panics
   claim every source in sources { result >= source.power_at(spot, night) }
 
   sources.sum(source => source.power_at(spot, night))

@@ -1,10 +1,10 @@
 // The form for a source. It stands beside the hotel, which shows the sound as the form changes.
 import ./building { Bay, Floor, Room, Row, basement }
-import ./casebook { Refusal, max_sources }
+import ./casebook { Refusal }
 import ./drafting { Draft }
 import ./evidence { Tally }
 import ./search
-import ./source { Kind, max_loudness, min_loudness }
+import ./source { Kind, max_loudness, max_sources, min_loudness }
 import ./store
 
 pub view SourceForm(draft: Draft) {
