@@ -99,6 +99,26 @@ pub fn Building.rooms(self) -> List<Room> {
   rooms
 }
 
+// Everywhere that a source could stand.
+pub fn Building.spots(self) -> List<Spot> {
+  claim every spot: Spot { result.has(spot) == @has(spot) }
+
+  var spots = List<Spot>()
+  for level in basement..=@roof() {
+    invariant every spot: Spot { spots.has(spot) == (spot.level < level and spot.bay <= @bays) }
+
+    for bay in 1..=@bays {
+      invariant every spot: Spot {
+        spots.has(spot) == if spot.level == level { spot.bay < bay } else { spot.level < level and spot.bay <= @bays }
+      }
+
+      for row in Row.all { spots.push(Spot { level, bay, row }) }
+    }
+  }
+
+  spots
+}
+
 pub fn Building.level_name(self, level: Level) -> Text {
   if level == basement { return "Basement" }
   if level == ground { return "Ground" }

@@ -34,6 +34,21 @@ test "a hidden source is found from the rooms that it disturbs" {
   expect locate([hidden], marks, building) is none
 }
 
+test "the search takes the softest source that fits, and empty rooms don't steer it" {
+  marks = painted([
+    (1, 101, :disturbed), (2, 101, :disturbed), (2, 105, :disturbed), (2, 103, :empty),
+    (1, 103, :quiet),
+  ])
+
+  // The pump accounts for both of the 1st's marks, one rightly and one wrongly.
+  guess = locate([pump_in(101, 37, off: [2])], marks, Building { floors: 2, bays: 4 })
+  expect guess == Guess {
+    spot: Spot { level: 1, bay: 2, row: :front },
+    loudness: 37,
+    tally: Tally { explained: 2 },
+  }
+}
+
 test "the example's pump would be found to within a bay if nobody had marked it" {
   book = example_case(march(9))
   bar = book.sources.filter(source => source.kind == :bar)

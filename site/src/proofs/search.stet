@@ -1,4 +1,4 @@
-// Why the counts that `tune` keeps for each loudness are those of `evidence.tally`.
+// The lemmas that tie the counts which `tune` keeps for each loudness to `evidence.tally`.
 part of search
 
 // The softest that the source could be, and still disturb this stay's room.
@@ -51,4 +51,14 @@ proof fn reached_means_loud(
 ) {
   claim count_reached_by(loudness, entries, mark, source)
     == evidence.count_loud(entries, mark, [Source { ..source, loudness }])
+}
+
+proof fn a_source_in_the_room_explains(stay: Stay, marks: Marks) {
+  require marks.get(stay) == :disturbed
+
+  spec source = unknown_at(stay.room.spot())
+  claim tune(source, marks).tally.fit() > 0
+
+  prove would_disturb([source], stay.room, stay.night)
+  prove tally_at(source, min_loudness, marks).explained > 0
 }
