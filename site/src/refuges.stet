@@ -4,7 +4,7 @@ import ./building { Room }
 import ./casebook { Casebook }
 import ./evidence { Stay }
 import ./sound
-import ./source { level_at, total_power, would_disturb }
+import ./source { Source, level_at, max_sources, total_power, would_disturb }
 
 // A sound of this many decibels wakes a light sleeper.
 pub const waking_level = 25
@@ -38,7 +38,7 @@ fn refuge(room: Room, book: Casebook, tonight: Date) -> Refuge {
 
 // A guest's word is worth more than the model's, so the rooms with most quiet nights come first.
 // Ties go to the lower level, and then to the room that's farther from any unexplained complaint.
-pub fn find(book: Casebook, tonight: Date, unexplained: [Stay]) -> List<Refuge> {
+fn find(book: Casebook, tonight: Date, unexplained: [Stay]) -> List<Refuge> {
   claim every it in result {
     total_power(book.sources, it.room.spot(), tonight) < sound.power(waking_level)
   }
@@ -47,7 +47,15 @@ pub fn find(book: Casebook, tonight: Date, unexplained: [Stay]) -> List<Refuge> 
     it.quiet_nights == book.marks.count((stay, mark) => mark == :quiet and stay.room == it.room)
   }
 
+  claim every it in result {
+    it.decibels == level_at(book.sources, it.room.spot(), tonight) and it.decibels < 25
+  }
+
   claim every at in 1..result.size { result[at - 1].quiet_nights >= result[at].quiet_nights }
+  claim every at in 1..result.size {
+    result[at - 1].quiet_nights > result[at].quiet_nights
+      or result[at - 1].decibels <= result[at].decibels
+  }
 
   // Each safe room in the building is offered, and just once.
   claim every room: Room {
@@ -76,6 +84,30 @@ pub fn find(book: Casebook, tonight: Date, unexplained: [Stay]) -> List<Refuge> 
   var refuges = rooms.map(room => refuge(room, book, tonight))
   refuges.sort_by(it => (-it.quiet_nights, it.decibels, -clearance(it.room, unexplained)))
   refuges
+}
+
+spec fn is_beside_a_mystery(room: Room, book: Casebook, suspects: [Source]) -> Bool {
+  any stay, mark in book.marks {
+    mark == :disturbed
+      and stay.room.steps_to(room) <= 1
+      and not would_disturb(suspects, stay.room, stay.night)
+  }
+}
+
+// The rooms to offer, if `suspects` are the best explanation of the complaints.
+pub fn advise(book: Casebook, tonight: Date, suspects: [Source]) -> List<Refuge> {
+  require suspects.size <= max_sources
+
+  // This line carries the claims of `find` over to what the page shows.
+  claim result == find(book, tonight, evidence.stays_found(:unexplained, suspects, book.marks))
+  claim every it in result { not is_beside_a_mystery(it.room, book, suspects) }
+  claim every room: Room {
+    if book.building.has_room(room) and is_refuge(room, book, tonight, []) {
+      is_beside_a_mystery(room, book, suspects) or any it in result { it.room == room }
+    }
+  }
+
+  find(book, tonight, evidence.stays_found(:unexplained, suspects, book.marks))
 }
 
 fn clearance(room: Room, unexplained: [Stay]) -> Int {

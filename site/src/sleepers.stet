@@ -1,16 +1,12 @@
 // The rooms to give light sleepers tonight, as a row of key tags.
 import ./clock
-import ./evidence
 import ./inquiry
 import ./refuges { Refuge, waking_level }
 import ./store
 
 const first_few = 4
 
-live unexplained =
-  evidence.stays_found(:unexplained, inquiry.leader?.sources else [], store.book.marks)
-
-live offers = refuges.find(store.book, clock.tonight, @unexplained)
+live offers = refuges.advise(store.book, clock.tonight, inquiry.leader?.sources else [])
 
 pub view LightSleepers() {
   var shows_all = false

@@ -1,4 +1,5 @@
 import test_tabs { css }
+import ./fixtures { pump_in }
 import ./source { Source }
 import ./steps { inn, open_case, open_inn }
 
@@ -45,4 +46,17 @@ test "the advice doesn't depend on the candidate or the night that's showing" {
   tab.click(css(".row-link", text: "Fan"))
   tab.click("Sat, Feb 27: 1 disturbed")
   expect tab.texts(css(".sleepers li")) == before
+}
+
+test "a complaint keeps its neighbors back until the best explanation covers it" {
+  var book = inn()
+  book.put_source(pump_in(212, 30))
+  tab = open_case(book)
+  tab.click("Bar active on Mon, Mar 1")
+  tab.click(css(".sleepers button"))
+  expect tab.texts(css(".verdict h2")) == ["Pump + Bar"]
+  expect not tab.texts(css(".sleepers strong")).has("210")
+  tab.click("Bar active on Sun, Feb 28")
+  expect tab.texts(css(".verdict h2")) == ["Pump + Pump 212"]
+  expect tab.texts(css(".sleepers strong")).has("210")
 }
