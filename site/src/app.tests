@@ -1,9 +1,10 @@
 import test_tabs { css, open_tab }
+import time { Date }
 import ./building { Building, max_bays, max_floors }
 import ./casebook { Casebook }
-import ./fixtures { pump_in }
+import ./fixtures { pump_in, room }
 import ./source { max_sources }
-import ./steps { february, open_case, open_inn, tile }
+import ./steps { february, inn, open_case, open_inn, rooms_marked, tile }
 
 with test_tabs
 
@@ -17,6 +18,20 @@ test "the page and its tables fit a phone" {
 test "random clicks and keys never break the page" {
   set_time_limit(120s)
   open_inn().run_random_steps(80)
+}
+
+test "a case works with a complaint on a date in the year 1 or 9999" {
+  night = Date.parse(each("0001-01-01", "9999-12-31")) else panic("not a date")
+  var book = inn()
+  for day in 27..=28 { book.clear_night(february(day)) }
+  book.paint(night, [room(101)], :disturbed)
+  tab = open_case(book)
+  tab.click(tile(212))
+  tab.click("Earlier week")
+  tab.press(".")
+  tab.reload()
+  expect rooms_marked(tab, :disturbed) == "101 212"
+  expect tab.texts(css(".sum")) == ["1 explained + 1 unexplained = 2 complaints"]
 }
 
 test "the largest hotel works with every room painted" {

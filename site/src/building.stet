@@ -105,11 +105,18 @@ pub fn Building.spots(self) -> List<Spot> {
 
   var spots = List<Spot>()
   for level in basement..=@roof() {
-    invariant every spot: Spot { spots.has(spot) == (spot.level < level and spot.bay <= @bays) }
+    invariant every spot: Spot {
+      spots.has(spot) == (spot.level < level and spot.bay <= @bays)
+    }
 
     for bay in 1..=@bays {
       invariant every spot: Spot {
-        spots.has(spot) == if spot.level == level { spot.bay < bay } else { spot.level < level and spot.bay <= @bays }
+        spots.has(spot)
+          == if spot.level == level {
+            spot.bay < bay
+          } else {
+            spot.level < level and spot.bay <= @bays
+          }
       }
 
       for row in Row.all { spots.push(Spot { level, bay, row }) }

@@ -1,5 +1,7 @@
 import test_tabs { css, open_tab }
-import ./steps { loud_rooms, open_inn, tile }
+import ./fixtures { pump_in }
+import ./source { Source }
+import ./steps { inn, loud_rooms, open_case, open_inn, tile }
 
 with test_tabs
 
@@ -72,4 +74,14 @@ test "a form that's left open doesn't overwrite a source that another tab has ad
   office.click("Save source")
   desk.click("Save source")
   expect desk.texts(css(".source strong")) == ["Pump", "Bar", "Boiler", "Fan"]
+}
+
+test "a 31st source is refused, and nothing is saved" {
+  var book = inn()
+  for id in 4..=30 { book.put_source(Source { ..pump_in(101, 30), id }) }
+  tab = open_case(book)
+  tab.click("Add a source")
+  tab.click("Save source")
+  expect tab.is_visible("A hotel can have up to 30 sources. Remove one first.")
+  expect tab.count(css(".source")) == 30 and tab.is_disabled("Undo")
 }

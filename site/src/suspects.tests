@@ -1,6 +1,6 @@
 import test_tabs { BrowserTab, css }
 import ./source { Source }
-import ./steps { inn, loud_rooms, open_case, open_inn, tile }
+import ./steps { february, inn, loud_rooms, open_case, open_inn, tile }
 
 with test_tabs
 
@@ -53,4 +53,23 @@ test "the verdict says so when the evidence can't tell two candidates apart" {
   book.put_source(Source { ..book.sources[1], id: 4, name: "Kitchen" })
   expect open_case(book).texts(css(".doubt"))
     == ["Pump + Kitchen fits just as well. Paint more rooms to tell them apart."]
+}
+
+test "nothing is named as the explanation if every source was off" {
+  var book = inn()
+  for id in 1..=3 {
+    for day in 27..=28 { book.set_active(id, february(day), false) }
+  }
+
+  tab = open_case(book)
+  expect tab.texts(css(".standing")) == ["No suspect explains anything"]
+  expect rows(tab) == ["Pump | 0% | 0 | 5 | 0", "Bar | 0% | 0 | 5 | 0", "Fan | 0% | 0 | 5 | 0"]
+  expect tab.texts(css(".unexplained .stay")) == ["101", "102", "111", "212", "101"]
+
+  // No loudness makes up for having been off.
+  tab.click("Change Pump")
+  expect tab.is_disabled("No other loudness fits better")
+  tab.type(css("[type=range]"), "90")
+  expect tab.texts(css(".trial"))
+    == ["On its own it fits 0%: 0 explained, 5 unexplained and 0 false alarms."]
 }
