@@ -77,10 +77,6 @@ pub fn Building.rooms(self) -> List<Room> {
 
   var rooms = List<Room>()
   for floor in 1..=@floors {
-    invariant every room: Room {
-      rooms.has(room) == (room.floor < floor and room.bay <= @bays)
-    }
-
     for bay in 1..=@bays {
       invariant every room: Room {
         rooms.has(room)

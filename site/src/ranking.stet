@@ -138,6 +138,7 @@ pub proof fn the_leader_tops_the_shortlist(ranked: [Candidate]) {
   require is_best_first(ranked)
   claim if leader(ranked) is some(best) { identical(shortlist(ranked).first(), some(best)) }
 
+  // Explaining anything lifts a fit above 0, so the leader is first, and no single outdoes it.
   if leader(ranked) is some(best) {
     prove ranked[0].tally.explained > 0
     prove identical(best, ranked[0])
