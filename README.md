@@ -40,24 +40,43 @@ Its figures are plausible round numbers, and weren't measured in a building. Tak
 
 ## What's proved
 
-These hold for every input, whenever the function returns. The first three are the brief's rules.
+These hold for every case that the page can hold, whenever the function returns. They're about the rules' files, and stop where a view calls them.
+
+The brief's three rules:
 
 - **An empty room is never evidence of quiet.** It's in none of the counts that make up a fit, and a room's quiet nights are just those painted quiet (`evidence.stet`, `refuges.stet`).
 - **A source can't explain a complaint on a night when it was off.** Nor does it help its partner in a pair to explain one (`source.stet`, `evidence.stet`).
 - **For every candidate, explained and unexplained complaints add up to the total painted** (`ranking.stet`).
-- Every source and every pair is ranked, best fit first. A fit is 100% just when there are complaints, all are explained, and there's no false alarm.
-- A room that's offered to a light sleeper is under the waking level with all of tonight's sources running, has never had a complaint, and isn't painted as occupied tonight. It also isn't beside any of the unexplained complaints that it's checked against. Finding those is only tested.
-- No mark or source lies outside the building, and resizing keeps the marks of the rooms that remain (`casebook.stet`).
 
-## What's only tested
+The suggested loudness and the search for an unmarked source have the ranking's own counts, so they keep these rules too (`search.stet`). The search's total is the complaints that the candidate on show leaves unexplained.
 
-- The sound levels, against a slow step-by-step spread and floating-point decibels. It's proved only that no detour would carry more sound.
-- The formula for fit, the order of ties, the shortlist, the suggested loudness and the search for an unmarked source.
-- All that the page draws and does. Page tests read back the ranking, the lists and the drawing for a small case that was worked out separately (`steps.tests`). They also cover interrupted strokes, undo, two tabs at once, files, a phone's screen and the largest hotel.
+| | Proved | Only tested |
+|-|-|-|
+| Sound | A route loses just what the easiest chain of floors, walls, doors and corridor does. One source disturbs a room just when it's running and 30 dB arrives. Two disturb it if each brings 27 dB, and don't if both bring less. A room counts as disturbed just when its level reads 30 dB or more. | The size of each loss, the exact table from decibels to power, and other sums of sources. |
+| Fit | It follows the formula above. It's 0% just when nothing is explained, and 100% just when there are complaints, all are explained, and there's no false alarm. | |
+| Ranking | It has each source and each pair of different sources once, and nothing else. The best fit is first, and ties go to a single, and then to whichever explains more. | The Singles and All pairs tabs. |
+| Shortlist and verdict | The shortlist is the ranking without the pairs that fit no better than one of their sources. There's a best explanation just when some candidate explains something, and it's the shortlist's top row. | The verdict's warnings, and following a pick. |
+| Loose ends | The lists have just the unexplained complaints and just the false alarms, once each and newest first. Their sizes are the ranking's figures. | The order within a night, and the reasons given. |
+| Suggested loudness | No loudness fits better, and no softer one fits as well. | |
+| Unmarked source | It goes by the complaints and quiet rooms that are out of the candidate's earshot. No spot in the building fits those better, at any loudness. There's a guess just when a complaint is unexplained. | That the softest of several equally good spots is taken. |
+| Light sleepers | A room in the building is offered, once, just when it's under the waking level with all of tonight's sources running, has never had a complaint, isn't painted as occupied tonight, and isn't beside a complaint that the given suspects leave unexplained. Most quiet nights come first, and then the lower level. | That the page gives the best explanation as the suspects, which rooms count as beside each other, and the last tie, by distance. |
+| Changes | Painting, clearing a night and ticking a source's night do that, and leave every other night, room and source alone. Saving or removing a source leaves the marks and the other sources alone, and one is refused only outside the building or past the 30th. Resizing keeps just the marks of the rooms that remain, and changes nothing about a source but its spot. | Where a resize moves a source to. |
+| A case | No mark or source lies outside the building, and no two sources share an id. An unused id is always found, without a panic. | That a removed source's id isn't given out again. It can be after an Undo, in another case, or if a file has used up the ids. |
+
+## What's checked as it runs
+
+- A file or a saved case is refused if it breaks the limits above, has a mark or a source outside its building, or has two sources with one id.
+- The functions that add up sound require at most 30 sources, which is all that a case can have.
+- Arithmetic and indexes are guarded. The page as a whole isn't proved never to panic.
+
+## How the rest is tested
+
+- Sound is compared with a slow step-by-step spread, and with floating-point decibels.
+- All that the page draws and does is only tested. Page tests read back the ranking, the lists and the drawing for a small case that was worked out separately (`steps.tests`). They also cover interrupted strokes, undo, two tabs at once, files, extreme ids and dates, a phone's screen and the largest hotel.
 
 ## The code
 
-It's all in site/src. The rules have no vars or views: `building`, `sound`, `source`, `evidence`, `ranking`, `refuges`, `search` and `casebook`. The main state is in `store`, `clock`, `calendar`, `inquiry`, `painting` and `drafting`, and `app` puts the views together.
+It's all in site/src. The rules have no vars or views: `building`, `sound`, `source`, `evidence`, `ranking`, `refuges`, `search` and `casebook`. The lemmas for `search` are in `proofs/search`. The main state is in `store`, `clock`, `calendar`, `inquiry`, `painting` and `drafting`, and `app` puts the views together.
 
 The page uses Stet's look, data tables, tabs, menus, dialogs, toasts, tooltips, shortcuts, file button, icons and undo. It leaves out three parts that might seem to fit:
 
