@@ -1,13 +1,8 @@
 import json
-import test_tabs { BrowserTab, css, open_blank_tab, open_tab, role }
-import ./steps { inn, open_inn, rooms_marked, tile }
+import test_tabs { css, open_blank_tab, open_tab }
+import ./steps { choose, inn, open_inn, rooms_marked, tile }
 
 with test_tabs
-
-fn choose(tab: BrowserTab, item: Str) {
-  tab.click(role(:button, "Hotel"))
-  tab.click(item)
-}
 
 test "a new hotel leads the way from nothing to a verdict" {
   tab = open_tab("/")

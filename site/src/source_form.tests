@@ -1,7 +1,7 @@
 import test_tabs { css, open_tab }
 import ./fixtures { pump_in }
 import ./source { Source }
-import ./steps { inn, loud_rooms, open_case, open_inn, tile }
+import ./steps { choose, inn, loud_rooms, open_case, open_inn, tile }
 
 with test_tabs
 
@@ -74,6 +74,52 @@ test "a form that's left open doesn't overwrite a source that another tab has ad
   office.click("Save source")
   desk.click("Save source")
   expect desk.texts(css(".source strong")) == ["Pump", "Bar", "Boiler", "Fan"]
+}
+
+test "a form doesn't touch a source of the case that an Undo brings back" {
+  tab = open_inn()
+  choose(tab, "Open the example")
+  tab.click("Replace")
+  tab.click("Change Guest elevator")
+  tab.click("Undo")
+  tab.click(each("Save source", "Remove"))
+  expect tab.texts(css(".source strong")) == ["Pump", "Bar", "Fan"]
+}
+
+test "a form doesn't overwrite a source that has taken its id since an Undo" {
+  desk = open_inn()
+  for button in ["Add a source", "Save source"] { desk.click(button) }
+  desk.click(css(".schedule tr:last-child .source"))
+  desk.click("Undo")
+  office = open_tab("/")
+  office.click("Add a source")
+  office.type("Kind", "boiler")
+  office.click("Save source")
+  desk.click("Save source")
+  expect desk.texts(css(".source strong")) == ["Pump", "Bar", "Fan", "Boiler"]
+}
+
+test "a form doesn't take back what another tab has saved about its source" {
+  desk = open_inn()
+  desk.click("Change Pump")
+  office = open_tab("/")
+  office.click("Change Pump")
+  office.type(css("[type=range]"), "70")
+  office.click("Save source")
+  desk.type("Name", "Big pump")
+  desk.click("Save source")
+  expect desk.texts(css(".source small"))[0] == "Floor 1 · 70 dB"
+}
+
+test "a source that another tab removes never explains a complaint from its night off" {
+  desk = open_inn()
+  desk.click("Change Pump")
+  desk.click("Sat, Feb 27: 1 disturbed")
+  office = open_tab("/")
+  for button in ["Change Pump", "Remove"] { office.click(button) }
+  expect desk.is_visible("Room 101: disturbed, unexplained")
+  desk.click("Save source")
+  expect desk.is_visible("Room 101: disturbed, unexplained")
 }
 
 test "a 31st source is refused, and nothing is saved" {

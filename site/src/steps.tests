@@ -1,6 +1,6 @@
 // What the page tests share. Their clock starts on the morning of Monday, March 1, 2027.
 import json
-import test_tabs { BrowserTab, css, open_blank_tab }
+import test_tabs { BrowserTab, css, open_blank_tab, role }
 import time { Date }
 import ./building { Building, Spot }
 import ./casebook { Casebook }
@@ -9,6 +9,11 @@ import ./fixtures { room }
 import ./source { Source }
 
 pub fn tile(number: Int) -> Text { css("#room-{number}") }
+
+pub fn choose(tab: BrowserTab, item: Str) {
+  tab.click(role(:button, "Hotel"))
+  tab.click(item)
+}
 
 pub fn rooms_marked(tab: BrowserTab, mark: Mark) -> Text {
   tab.texts(css(".room[data-mark={mark.name}] .tag")).sorted().join(" ")
