@@ -36,7 +36,7 @@ view Page() {
       // This takes the focus when the form closes.
       <div class="findings" tabindex="-1">
         if drafting.draft is some(draft) {
-          <SourceForm key={draft.id} draft={draft}/>
+          <SourceForm key={draft.original?.id} draft={draft}/>
         } else {
           <Verdict/>
           <Suspects/>

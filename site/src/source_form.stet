@@ -1,7 +1,8 @@
 // The form for a source. It stands beside the hotel, which shows the sound as the form changes.
 import ./building { Bay, Floor, Room, Row, basement }
 import ./casebook { Refusal }
-import ./drafting { Draft }
+import ./draft { Draft }
+import ./drafting
 import ./evidence { Tally }
 import ./search
 import ./source { Kind, max_loudness, max_sources, min_loudness }
@@ -13,7 +14,7 @@ pub view SourceForm(draft: Draft) {
   <form class="panel" aria-label="Source" on.submit={drafting.save() catch e { @refusal = e }}>
     <hgroup>
       <h2>
-        if draft.id is none { "Add a source" } else { "Change a source" }
+        if draft.original is none { "Add a source" } else { "Change a source" }
       </h2>
       <p>
         if draft.is_guess {
@@ -33,7 +34,7 @@ pub view SourceForm(draft: Draft) {
     <div class="row">
       <button class="primary">"Save source"</button>
       <button type="button" on.click={drafting.close()}>"Cancel"</button>
-      if draft.id is not none {
+      if draft.original is not none {
         <button type="button" class="ghost danger end" on.click={drafting.remove()}>
           "Remove"
         </button>

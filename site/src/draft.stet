@@ -1,0 +1,73 @@
+// What a source's form holds, and what saving it does to a casebook. The casebook can change while
+// the form is open, by an Undo or in another tab.
+import ./building { Spot }
+import ./casebook { Casebook }
+import ./source { Kind, Loudness, Source, max_sources }
+
+// `original` is the source as it was when the form opened, or none for a new one.
+pub data Draft {
+  original: Source?,
+  name: Text,
+  kind: Kind,
+  spot: Spot,
+  loudness: Loudness,
+  is_guess: Bool = false,
+}
+
+// The loudness follows the kind, until the person has set their own.
+pub fn Draft.set_kind(edit self, kind: Kind) {
+  if @loudness == @kind.usual_loudness { @loudness = kind.usual_loudness }
+  @kind = kind
+}
+
+// Whether this is the source that the person saw when they opened the form.
+spec fn Draft.was_opened_on(self, source: Source) -> Bool {
+  @original is some(seen)
+    and (source.id, source.name, source.kind) == (seen.id, seen.name, seen.kind)
+    and (source.spot, source.loudness) == (seen.spot, seen.loudness)
+}
+
+// The nights come from the casebook, since they can be ticked while the draft is open.
+pub fn Draft.source_in(self, book: Casebook) -> Source {
+  id = @original?.id else book.unused_id()
+  Source {
+    id,
+    name: if @name.is_blank() { @kind.label } else { @name.trim() },
+    kind: @kind,
+    spot: @spot,
+    loudness: @loudness,
+    nights_off: book.source(id)?.nights_off else Set(),
+  }
+}
+
+pub fn Draft.save_in(self, edit book: Casebook) {
+  spec before = old book.sources
+  spec has_place = if @original is none {
+    before.size < max_sources
+  } else {
+    before.any(source => @was_opened_on(source))
+  }
+
+  claim succeeds == (has_place and old book.building.has(@spot))
+  claim if fails { identical(book, old book) }
+  claim if succeeds {
+    any it in book.sources { (it.kind, it.spot, it.loudness) == (@kind, @spot, @loudness) }
+  }
+
+  // Nothing is overwritten that the person didn't see, and no source forgets a night off.
+  claim every source in before { @was_opened_on(source) or book.sources.has(source) }
+  claim every source in before {
+    any it in book.sources { it.id == source.id and it.nights_off == source.nights_off }
+  }
+
+  claim identical(book.marks, old book.marks)
+
+  book.put_source(@source_in(book))
+}
+
+pub fn Draft.remove_from(self, edit book: Casebook) {
+  claim every source in old book.sources { book.sources.has(source) != @was_opened_on(source) }
+  claim identical(book.marks, old book.marks)
+
+  book.remove_source(@original?.id else return)
+}
