@@ -9,7 +9,7 @@ import ./source { Source, max_sources }
 // there can be sources.
 const last_counted_id = Int.max_value() - max_sources - 1
 
-pub type Refusal = too_many_sources | outside_building
+pub type Refusal = too_many_sources | outside_building | changed_meanwhile
 
 pub type Casebook {
   pub hotel: Text,

@@ -1,7 +1,7 @@
 // What a source's form holds, and what saving it does to a casebook. The casebook can change while
 // the form is open, by an Undo or in another tab.
 import ./building { Spot }
-import ./casebook { Casebook }
+import ./casebook { Casebook, Refusal }
 import ./source { Kind, Loudness, Source, max_sources }
 
 // `original` is the source as it was when the form opened, or none for a new one.
@@ -27,16 +27,24 @@ spec fn Draft.was_opened_on(self, source: Source) -> Bool {
     and (source.spot, source.loudness) == (seen.spot, seen.loudness)
 }
 
+// The original with the nights that it has now, or none if anything else about it has changed. Its
+// id isn't enough to go by, since another source can have that after an Undo, or in another case.
+fn Draft.original_in(self, book: Casebook) -> Source? {
+  seen = try @original
+  current = try book.source(seen.id)
+  if current == (Source { ..seen, nights_off: current.nights_off }) { current } else { none }
+}
+
 // The nights come from the casebook, since they can be ticked while the draft is open.
 pub fn Draft.source_in(self, book: Casebook) -> Source {
-  id = @original?.id else book.unused_id()
+  current = @original_in(book)
   Source {
-    id,
+    id: current?.id else book.unused_id(),
     name: if @name.is_blank() { @kind.label } else { @name.trim() },
     kind: @kind,
     spot: @spot,
     loudness: @loudness,
-    nights_off: book.source(id)?.nights_off else Set(),
+    nights_off: current?.nights_off else @original?.nights_off else Set(),
   }
 }
 
@@ -62,12 +70,15 @@ pub fn Draft.save_in(self, edit book: Casebook) {
 
   claim identical(book.marks, old book.marks)
 
+  if @original is not none and @original_in(book) is none { fail Refusal.changed_meanwhile }
   book.put_source(@source_in(book))
 }
 
 pub fn Draft.remove_from(self, edit book: Casebook) {
+  claim succeeds == (old book.sources).any(source => @was_opened_on(source))
   claim every source in old book.sources { book.sources.has(source) != @was_opened_on(source) }
   claim identical(book.marks, old book.marks)
 
-  book.remove_source(@original?.id else return)
+  id = @original_in(book)?.id else fail Refusal.changed_meanwhile
+  book.remove_source(id)
 }

@@ -35,7 +35,11 @@ pub view SourceForm(draft: Draft) {
       <button class="primary">"Save source"</button>
       <button type="button" on.click={drafting.close()}>"Cancel"</button>
       if draft.original is not none {
-        <button type="button" class="ghost danger end" on.click={drafting.remove()}>
+        <button
+          type="button"
+          class="ghost danger end"
+          on.click={drafting.remove() catch e { @refusal = e }}
+        >
           "Remove"
         </button>
       }
@@ -47,6 +51,8 @@ fn explain(refusal: Refusal) -> Text {
   match refusal {
     :too_many_sources => "A hotel can have up to {max_sources} sources. Remove one first."
     :outside_building => "That spot is no longer in the hotel. Click on another."
+    :changed_meanwhile =>
+      "This source has been changed or removed since you opened it. Cancel to see how it stands."
   }
 }
 

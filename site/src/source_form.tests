@@ -73,7 +73,8 @@ test "a form that's left open doesn't overwrite a source that another tab has ad
   office.type("Kind", "boiler")
   office.click("Save source")
   desk.click("Save source")
-  expect desk.texts(css(".source strong")) == ["Pump", "Bar", "Boiler", "Fan"]
+  expect desk.texts(css(".source strong")) == ["Pump", "Bar", "Boiler"]
+  expect desk.has_text(css("form .alert"), "changed or removed since you opened it")
 }
 
 test "a form doesn't touch a source of the case that an Undo brings back" {
@@ -84,6 +85,7 @@ test "a form doesn't touch a source of the case that an Undo brings back" {
   tab.click("Undo")
   tab.click(each("Save source", "Remove"))
   expect tab.texts(css(".source strong")) == ["Pump", "Bar", "Fan"]
+  expect tab.has_text(css("form .alert"), "changed or removed since you opened it")
 }
 
 test "a form doesn't overwrite a source that has taken its id since an Undo" {
