@@ -33,6 +33,20 @@ test "resizing refuses a wrong number, and warns of the marks that it erases" {
   expect rooms_marked(tab, :disturbed) == "101 102 111 212"
 }
 
+test "a form for the name and size doesn't shrink a hotel that another tab has enlarged" {
+  desk = open_inn()
+  choose(desk, "Name and size…")
+  office = open_tab("/")
+  choose(office, "Name and size…")
+  office.type(each("Guest floors", "Rooms on each side"), "8")
+  office.click("Save")
+  rooms = office.count(css(".room"))
+  desk.type("Hotel's name", "The Lodge")
+  desk.click("Save")
+  expect desk.has_text(css(".stage h2"), "The Lodge")
+  expect rooms > 24 and desk.count(css(".room")) == rooms
+}
+
 test "a draft that's left outside by a resize isn't saved there" {
   tab = open_inn()
   tab.click("Change Bar")

@@ -1,6 +1,6 @@
 import test_tabs { BrowserTab, css }
 import ./source { Source }
-import ./steps { february, inn, loud_rooms, open_case, open_inn, tile }
+import ./steps { choose, february, inn, loud_rooms, open_case, open_inn, tile }
 
 with test_tabs
 
@@ -34,6 +34,25 @@ test "picking a candidate shows its verdict and its sound" {
   expect tab.texts(css(".verdict h2")) == ["Pump + Bar"]
   tab.click("Sat, Feb 27: 1 disturbed")
   expect loud_rooms(tab) == "111"
+}
+
+test "a pick doesn't pass to a source of the case that an Undo brings back" {
+  tab = open_inn()
+  choose(tab, "Open the example")
+  tab.click("Replace")
+  tab.click(css(".row-link", text: "Lobby bar"))
+  tab.click("Undo")
+  expect tab.texts(css(".verdict :is(.standing, h2)")) == ["Best explanation", "Pump + Bar"]
+}
+
+test "a pick outlasts a change to its source" {
+  tab = open_inn()
+  tab.click(css(".row-link", text: "Bar"))
+  tab.click("Change Bar")
+  tab.type("Name", "Terrace")
+  tab.click(tile(109))
+  tab.click("Save source")
+  expect tab.texts(css(".verdict h2")) == ["Terrace"]
 }
 
 test "an empty room in earshot changes nothing, and a quiet one counts against the source" {
