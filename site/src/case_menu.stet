@@ -30,5 +30,14 @@ pub view CaseMenu() {
   >
     <Icon name={icons.folder_open}/><span class="wide-only">"Open a file"</span>
   </uploads.FileButton>
-  if @form is some(purpose) { <HotelForm purpose={purpose} on.close={@form = none}/> }
+  match @form {
+    some(:start) => <HotelForm purpose={:start} on.close={@form = none}/>
+    // This starts over if another tab changes what it shows, or saving it would take that back.
+    some(:resize) => <HotelForm
+      key={(store.book.hotel, store.book.building)}
+      purpose={:resize}
+      on.close={@form = none}
+    />
+    none => {}
+  }
 }

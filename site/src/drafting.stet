@@ -47,7 +47,11 @@ pub fn close() { @draft = none }
 
 pub fn save() {
   finished = @draft else return
+  picked = inquiry.picked?.ids()
   store.change(book => finished.save_in(edit book))
+
+  // The pick stands, even if one of its sources has been renamed.
+  if picked is some(ids) { inquiry.pick(ids) }
   close()
 }
 

@@ -1,20 +1,22 @@
 // The ranking of the saved casebook, and the candidate whose sound the page is showing.
-import ./ranking
+import ./ranking { Candidate }
 import ./store
 
-// The ids of the sources that the person picked. Until they do, the page follows the leader.
-var picked: List<Int> = []
+// The candidate that the person picked, as it was then. Until they do, the page follows the leader.
+var last_pick: Candidate? = none
 
 pub live complaints = store.book.marks.count((_, mark) => mark == :disturbed)
 pub live ranked = ranking.rank(store.book.sources, store.book.marks)
 pub live shortlist = ranking.shortlist(@ranked)
 pub live leader = ranking.leader(@ranked)
 
-pub live candidate =
-  @ranked.first_where(it => it.ids() == @picked) else @leader else @ranked.first()
+// The name has to match too, since other sources can have the ids after an Undo, or in another case.
+pub live picked =
+  @ranked.first_where(it => it.ids() == @last_pick?.ids() and it.name() == @last_pick?.name())
 
+pub live candidate = @picked else @leader else @ranked.first()
 pub live suspects = @candidate?.sources else []
 
-pub fn pick(ids: [Int]) { @picked = ids }
+pub fn pick(ids: [Int]) { @last_pick = @ranked.first_where(it => it.ids() == ids) }
 
-pub fn follow_leader() { @picked = [] }
+pub fn follow_leader() { @last_pick = none }
