@@ -47,14 +47,28 @@ test "a form for the name and size doesn't shrink a hotel that another tab has e
   expect rooms > 24 and desk.count(css(".room")) == rooms
 }
 
-test "a draft that's left outside by a resize isn't saved there" {
+test "a draft that's left outside by a resize isn't saved there, but moves in with the walls" {
   tab = open_inn()
   tab.click("Change Bar")
   choose(tab, "Name and size…")
   tab.type("Rooms on each side", "2")
   tab.click("Save")
+  expect tab.value("In line with") == "2"
+  tab.type("Name", "Terrace")
   tab.click("Save source")
-  expect tab.is_visible("That spot is no longer in the hotel. Click on another.")
+  expect tab.name_of(css(".storey:nth-child(4) .cell:nth-child(6) .marker")) == "Terrace, Ground"
+}
+
+test "a draft stays on the roof, or indoors, when the hotel's height changes" {
+  (level, floors, expected) = each(("3", "5", "Roof · 48 dB"), ("2", "1", "Floor 1 · 48 dB"))
+  tab = open_inn()
+  tab.click("Add a source")
+  tab.type("Level", level)
+  choose(tab, "Name and size…")
+  tab.type("Guest floors", floors)
+  tab.click("Save")
+  tab.click("Save source")
+  expect tab.texts(css(".source small")).last() == expected
 }
 
 test "a case goes through a file to another browser, and a wrong file changes nothing" {
