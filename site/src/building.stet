@@ -57,6 +57,21 @@ pub fn Building.has(self, spot: Spot) -> Bool { spot.level <= @roof() and spot.b
 
 pub fn Building.has_room(self, room: Room) -> Bool { room.floor <= @floors and room.bay <= @bays }
 
+// Where this spot goes when its building is resized.
+pub fn Spot.moved(self, from: Building, to: Building) -> Spot {
+  claim to.has(result) and result.row == @row
+
+  // What was on the roof stays on the roof, and what was indoors stays indoors.
+  claim (result.level == to.floors + 1) == (@level == from.floors + 1)
+
+  // Otherwise it moves only if its bay or its floor has gone, and then to the nearest one.
+  claim result.bay == @bay or result.bay == to.bays < @bay
+  claim @level == from.floors + 1 or result.level == @level or result.level == to.floors < @level
+
+  level = if @level == from.roof() { to.roof() } else { min(@level, to.floors) }
+  Spot { level, bay: min(@bay, to.bays), row: @row }
+}
+
 pub fn Building.room_at(self, spot: Spot) -> Room? {
   claim if result is some(room) { @has_room(room) and room.spot() == spot }
   claim every room: Room {

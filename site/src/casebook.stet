@@ -1,7 +1,7 @@
 // Everything that the team has recorded about one hotel, and the changes that they can make to it.
 import json { Json }
 import time { Date }
-import ./building { Building, Room, Spot }
+import ./building { Building, Room }
 import ./evidence { Mark, Marks, Stay }
 import ./source { Source, max_sources }
 
@@ -172,17 +172,11 @@ pub fn Casebook.rebuild(edit self, building: Building) {
   claim @building == building
   claim @sources.size == old @sources.size
   claim every at, before in old @sources {
-    identical(@sources[at], Source { ..before, spot: @sources[at].spot })
+    identical(@sources[at], Source { ..before, spot: before.spot.moved(old @building, building) })
   }
 
   sources =
-    @sources.map(source => Source { ..source, spot: moved(source.spot, @building, building) })
+    @sources.map(source => Source { ..source, spot: source.spot.moved(@building, building) })
   marks = @marks.filter((stay, _) => building.has_room(stay.room))
   self = Casebook { ..self, building, sources, marks }
-}
-
-// What was on the roof stays on the roof, and what was indoors stays indoors.
-fn moved(spot: Spot, from: Building, to: Building) -> Spot {
-  level = if spot.level == from.roof() { to.roof() } else { min(spot.level, to.floors) }
-  Spot { level, bay: min(spot.bay, to.bays), row: spot.row }
 }

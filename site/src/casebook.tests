@@ -1,3 +1,4 @@
+import ./building { Spot }
 import ./fixtures { march, painted, pump_in, room }
 
 fn inn() -> Casebook {

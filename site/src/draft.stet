@@ -1,12 +1,14 @@
 // What a source's form holds, and what saving it does to a casebook. The casebook can change while
 // the form is open, by an Undo or in another tab.
-import ./building { Spot }
+import ./building { Building, Spot }
 import ./casebook { Casebook, Refusal }
 import ./source { Kind, Loudness, Source, max_sources }
 
-// `original` is the source as it was when the form opened, or none for a new one.
+// `original` is the source as it was when the form opened, or none for a new one. Its spot and
+// the draft's are in `building`, which may since have been resized.
 pub data Draft {
   original: Source?,
+  building: Building,
   name: Text,
   kind: Kind,
   spot: Spot,
@@ -20,11 +22,12 @@ pub fn Draft.set_kind(edit self, kind: Kind) {
   @kind = kind
 }
 
-// Whether this is the source that the person saw when they opened the form.
-spec fn Draft.was_opened_on(self, source: Source) -> Bool {
+// Whether this is the source that the person saw when they opened the form, in a building
+// that's now this size.
+spec fn Draft.was_opened_on(self, source: Source, building: Building) -> Bool {
   @original is some(seen)
     and (source.id, source.name, source.kind) == (seen.id, seen.name, seen.kind)
-    and (source.spot, source.loudness) == (seen.spot, seen.loudness)
+    and (source.spot, source.loudness) == (seen.spot.moved(@building, building), seen.loudness)
 }
 
 // The original with the nights that it has now, or none if anything else about it has changed. Its
@@ -50,20 +53,23 @@ pub fn Draft.source_in(self, book: Casebook) -> Source {
 
 pub fn Draft.save_in(self, edit book: Casebook) {
   spec before = old book.sources
+  spec building = old book.building
   spec has_place = if @original is none {
     before.size < max_sources
   } else {
-    before.any(source => @was_opened_on(source))
+    before.any(source => @was_opened_on(source, building))
   }
 
-  claim succeeds == (has_place and old book.building.has(@spot))
+  claim succeeds == has_place
   claim if fails { identical(book, old book) }
   claim if succeeds {
-    any it in book.sources { (it.kind, it.spot, it.loudness) == (@kind, @spot, @loudness) }
+    any it in book.sources {
+      (it.kind, it.spot, it.loudness) == (@kind, @spot.moved(@building, building), @loudness)
+    }
   }
 
   // Nothing is overwritten that the person didn't see, and no source forgets a night off.
-  claim every source in before { @was_opened_on(source) or book.sources.has(source) }
+  claim every source in before { @was_opened_on(source, building) or book.sources.has(source) }
   claim every source in before {
     any it in book.sources { it.id == source.id and it.nights_off == source.nights_off }
   }
@@ -75,8 +81,12 @@ pub fn Draft.save_in(self, edit book: Casebook) {
 }
 
 pub fn Draft.remove_from(self, edit book: Casebook) {
-  claim succeeds == (old book.sources).any(source => @was_opened_on(source))
-  claim every source in old book.sources { book.sources.has(source) != @was_opened_on(source) }
+  spec building = old book.building
+  claim succeeds == (old book.sources).any(source => @was_opened_on(source, building))
+  claim every source in old book.sources {
+    book.sources.has(source) != @was_opened_on(source, building)
+  }
+
   claim identical(book.marks, old book.marks)
 
   id = @original_in(book)?.id else fail Refusal.changed_meanwhile

@@ -14,13 +14,21 @@ pub live preview = @draft.map(it => it.source_in(store.book))
 pub live sounding: List<Source> = if @preview is some(source) { [source] } else { inquiry.suspects }
 
 pub fn start_new() {
-  spot = Spot { level: ground, bay: store.book.building.bays.ceil_div(2), row: :front }
-  @draft = Draft { original: none, name: "", kind: :pump, spot, loudness: Kind.pump.usual_loudness }
+  building = store.book.building
+  @draft = Draft {
+    original: none,
+    building,
+    name: "",
+    kind: :pump,
+    spot: Spot { level: ground, bay: building.bays.ceil_div(2), row: :front },
+    loudness: Kind.pump.usual_loudness,
+  }
 }
 
 pub fn start_at(guess: Guess) {
   @draft = Draft {
     original: none,
+    building: store.book.building,
     name: "Unknown source",
     kind: :other,
     spot: guess.spot,
@@ -32,6 +40,7 @@ pub fn start_at(guess: Guess) {
 pub fn start_from(source: Source) {
   @draft = Draft {
     original: source,
+    building: store.book.building,
     name: source.name,
     kind: source.kind,
     spot: source.spot,

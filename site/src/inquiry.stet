@@ -10,7 +10,8 @@ pub live ranked = ranking.rank(store.book.sources, store.book.marks)
 pub live shortlist = ranking.shortlist(@ranked)
 pub live leader = ranking.leader(@ranked)
 
-// The name has to match too, since other sources can have the ids after an Undo, or in another case.
+// The name has to match too, since other sources can have the ids after an Undo, or in another
+// case.
 pub live picked =
   @ranked.first_where(it => it.ids() == @last_pick?.ids() and it.name() == @last_pick?.name())
 
