@@ -22,6 +22,16 @@ pub fn Draft.set_kind(edit self, kind: Kind) {
   @kind = kind
 }
 
+// A draft moves with the walls, as a saved source does.
+pub fn Draft.moved_to(self, building: Building) -> Draft {
+  Draft {
+    ..self,
+    original: @original.map(it => Source { ..it, spot: it.spot.moved(@building, building) }),
+    building,
+    spot: @spot.moved(@building, building),
+  }
+}
+
 // Whether this is the source that the person saw when they opened the form, in a building
 // that's now this size.
 spec fn Draft.was_opened_on(self, source: Source, building: Building) -> Bool {
@@ -33,7 +43,7 @@ spec fn Draft.was_opened_on(self, source: Source, building: Building) -> Bool {
 // The original with the nights that it has now, or none if anything else about it has changed. Its
 // id isn't enough to go by, since another source can have that after an Undo, or in another case.
 fn Draft.original_in(self, book: Casebook) -> Source? {
-  seen = try @original
+  seen = try @moved_to(book.building).original
   current = try book.source(seen.id)
   if current == (Source { ..seen, nights_off: current.nights_off }) { current } else { none }
 }
@@ -45,7 +55,7 @@ pub fn Draft.source_in(self, book: Casebook) -> Source {
     id: current?.id else book.unused_id(),
     name: if @name.is_blank() { @kind.label } else { @name.trim() },
     kind: @kind,
-    spot: @spot,
+    spot: @spot.moved(@building, book.building),
     loudness: @loudness,
     nights_off: current?.nights_off else @original?.nights_off else Set(),
   }

@@ -6,7 +6,10 @@ import ./search { Guess }
 import ./source { Kind, Source }
 import ./store
 
-pub var draft: Draft? = none
+// The draft as the person left it. The hotel may have been resized since.
+var entered: Draft? = none
+
+pub live draft = @entered.map(it => it.moved_to(store.book.building))
 pub live is_open = @draft is not none
 pub live preview = @draft.map(it => it.source_in(store.book))
 
@@ -15,7 +18,7 @@ pub live sounding: List<Source> = if @preview is some(source) { [source] } else 
 
 pub fn start_new() {
   building = store.book.building
-  @draft = Draft {
+  @entered = Draft {
     original: none,
     building,
     name: "",
@@ -26,7 +29,7 @@ pub fn start_new() {
 }
 
 pub fn start_at(guess: Guess) {
-  @draft = Draft {
+  @entered = Draft {
     original: none,
     building: store.book.building,
     name: "Unknown source",
@@ -38,7 +41,7 @@ pub fn start_at(guess: Guess) {
 }
 
 pub fn start_from(source: Source) {
-  @draft = Draft {
+  @entered = Draft {
     original: source,
     building: store.book.building,
     name: source.name,
@@ -49,10 +52,12 @@ pub fn start_from(source: Source) {
 }
 
 pub fn change(make_change: fn(edit Draft)) {
-  if edit @draft is some(draft) { make_change(edit draft) }
+  var changed = @draft else return
+  make_change(edit changed)
+  @entered = changed
 }
 
-pub fn close() { @draft = none }
+pub fn close() { @entered = none }
 
 pub fn save() {
   finished = @draft else return

@@ -50,7 +50,7 @@ pub view SourceForm(draft: Draft) {
 fn explain(refusal: Refusal) -> Text {
   match refusal {
     :too_many_sources => "A hotel can have up to {max_sources} sources. Remove one first."
-    :outside_building => "That spot is no longer in the hotel. Click on another."
+    :outside_building => panic("a draft moves with the walls")
     :changed_meanwhile =>
       "This source has been changed or removed since you opened it. Cancel to see how it stands."
   }
