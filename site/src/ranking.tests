@@ -40,6 +40,21 @@ test "a pair that explains one complaint among hundreds beats the sources that e
   expect fits(shortlist(ranked)) == ["Pump 101 + Pump 105: 1", "Pump 101: 0", "Pump 105: 0"]
 }
 
+test "of two sources that explain the same, the one with fewer false alarms leads" {
+  var marks = painted([(1, 105, :quiet)])
+  for day in 1..=28 {
+    for number in [101, 901, 902] {
+      if (day, number) != (1, 101) { marks[stay(day, number)] = :disturbed }
+    }
+  }
+
+  // Both explain 27 of 83 complaints, and the false alarm in 105 is lost in the rounding.
+  (loud, soft) = (pump_in(103, 44), pump_in(101, 37))
+  ranked = rank(each([loud, soft], [soft, loud]), marks)
+  expect fits(shortlist(ranked)) == ["Pump 101: 32", "Pump 103: 32"]
+  expect leader(ranked)?.name() == "Pump 101"
+}
+
 // These are small, so that generated sources and marks often meet.
 type Day = Int where 1 <= it <= 3
 type Number = Int where 101 <= it <= 108
