@@ -71,6 +71,14 @@ spec fn is_best_first(candidates: [Candidate]) -> Bool {
   }
 }
 
+// It does better on one count and no worse on the other, without needing more sources.
+spec fn is_plainly_better(one: Candidate, other: Candidate) -> Bool {
+  one.sources.size <= other.sources.size
+    and one.tally.explained >= other.tally.explained
+    and one.tally.false_alarms <= other.tally.false_alarms
+    and one.tally != other.tally
+}
+
 pub fn rank(sources: [Source], marks: Marks) -> List<Candidate> {
   spec complaints = marks.count((_, mark) => mark == :disturbed)
   claim every it in result { it.tally.explained + it.tally.unexplained == complaints }
@@ -87,6 +95,11 @@ pub fn rank(sources: [Source], marks: Marks) -> List<Candidate> {
   }
 
   claim is_best_first(result)
+
+  // However fits are worked out and rounded, nobody is sent to the worse of two suspects first.
+  claim every later in 0..result.size {
+    every earlier in 0..later { not is_plainly_better(result[later], result[earlier]) }
+  }
 
   var candidates = singles_and_pairs(sources).map(group => weigh(group, marks))
   candidates.sort_by(it => (-it.tally.fit(), it.sources.size, -it.tally.explained))
