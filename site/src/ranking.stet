@@ -58,11 +58,16 @@ fn singles_and_pairs(sources: [Source]) -> List<List<Source>> {
   groups
 }
 
-// The best fit comes first. A tie goes to a single source, and then to whichever explains more.
+// The best fit comes first. A tie goes to a single source, then to whichever explains more, and
+// then to whichever has fewer false alarms, which a rounded fit can hide.
 spec fn beats(one: Candidate, other: Candidate) -> Bool {
   if one.tally.fit() != other.tally.fit() { return one.tally.fit() > other.tally.fit() }
   if one.sources.size != other.sources.size { return one.sources.size < other.sources.size }
-  one.tally.explained > other.tally.explained
+  if one.tally.explained != other.tally.explained {
+    return one.tally.explained > other.tally.explained
+  }
+
+  one.tally.false_alarms < other.tally.false_alarms
 }
 
 spec fn is_best_first(candidates: [Candidate]) -> Bool {
@@ -102,7 +107,9 @@ pub fn rank(sources: [Source], marks: Marks) -> List<Candidate> {
   }
 
   var candidates = singles_and_pairs(sources).map(group => weigh(group, marks))
-  candidates.sort_by(it => (-it.tally.fit(), it.sources.size, -it.tally.explained))
+  candidates.sort_by(
+    it => (-it.tally.fit(), it.sources.size, -it.tally.explained, it.tally.false_alarms)
+  )
   candidates
 }
 
