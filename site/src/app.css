@@ -5,6 +5,9 @@ h1 { margin: 0; display: flex; align-items: center; gap: 0.5rem; font-size: 1.35
 .actions { display: flex; align-items: center; gap: 0.25rem; margin-left: auto; }
 .page > .alert { margin-bottom: 1rem; }
 
+/* This stays in view however far the page is scrolled. */
+.unsaved { position: sticky; top: 0.5rem; z-index: 5; }
+
 main { display: grid; grid-template-columns: minmax(0, 1fr) clamp(26rem, 35vw, 30rem); grid-template-rows: auto 1fr; gap: 1rem; align-items: start; }
 .findings { display: grid; grid-template-columns: minmax(0, 1fr); grid-row: span 2; gap: 1rem; outline: none; }
 

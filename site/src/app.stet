@@ -31,6 +31,11 @@ view Page() {
         "The case that was saved here couldn't be read, so this is the example."
       </p>
     }
+    if store.is_unsaved {
+      <p class="alert danger unsaved" role="alert">
+        "Your changes couldn't be saved in this browser, which may be full. Save a file before you leave this page."
+      </p>
+    }
     <main>
       <Stage/>
       // This takes the focus when the form closes.

@@ -10,11 +10,16 @@ var opening_night = clock.tonight
 var history = undo.History<Casebook>.new(100)
 
 // After another tab has saved, an Undo here would erase its work.
-live slot =
-  storage.slot("casebook", example_case(@opening_night), on.outside_change: @history.clear())
+live slot = storage.slot(
+  "casebook",
+  example_case(@opening_night),
+  shows_notice: false,
+  on.outside_change: @history.clear(),
+)
 
 pub live book = @slot.value
 pub live is_unreadable = @slot.is_unreadable
+pub live is_unsaved = @slot.has_failed
 pub live can_undo = @history.can_undo()
 pub live can_redo = @history.can_redo()
 

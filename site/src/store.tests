@@ -1,7 +1,8 @@
 import json
-import test_tabs { BrowserTab, role }
+import random
+import test_tabs { BrowserTab, css, role }
 import ./casebook { Casebook }
-import ./steps { open_inn, tile }
+import ./steps { february, open_inn, rooms_marked, tile }
 
 with test_tabs
 
@@ -9,6 +10,7 @@ fn warns_of_unsaved_work(tab: BrowserTab) -> Bool {
   tab.texts(role(:alert)).any(text => text.contains("couldn't be saved"))
 }
 
+// The warning has no such button, but the storage library's own notice does.
 fn dismiss_notice(tab: BrowserTab) {
   if tab.is_visible("Dismiss") { tab.click("Dismiss") }
 }
@@ -21,6 +23,11 @@ test "the page goes on warning while a full browser isn't saving the paint" {
   dismiss_notice(tab)
   tab.click(tile(204))
   expect warns_of_unsaved_work(tab)
+  tab.set_storage_full(false)
+  tab.click(tile(208))
+  expect not warns_of_unsaved_work(tab)
+  tab.reload()
+  expect rooms_marked(tab, :disturbed) == "101 102 111 202 204 208 212"
 }
 
 type Step = paint | clear | tick | undo | redo | dismiss | fill_storage | free_storage
@@ -38,15 +45,21 @@ fn take_step(tab: BrowserTab, step: Step) {
   }
 }
 
-test "the page warns whenever a reload would lose something" (steps: [Step; 8]) {
+// The steps change only this night's marks and the pump's tick.
+fn is_all_saved(tab: BrowserTab) -> Bool {
+  saved = json.decode<Casebook>(tab.stored(:local, "casebook") else "")
+  tab.count(css(".room[data-mark]")) == saved.marks.count((stay, _) => stay.night == february(28))
+    and tab.is_checked("Pump active on Sun, Feb 28") == saved.sources[0].is_active(february(28))
+}
+
+// A tab is slow to open, so this takes one long random walk, and not many short ones.
+test "the page warns whenever a reload would lose something" {
   set_time_limit(120s)
   tab = open_inn()
   tab.set_storage_full(true)
-  for step in steps {
-    take_step(tab, step)
-    tab.click("Save a file")
-    shown = json.decode<Casebook>(tab.downloads().last()?.body.utf8_lossy() else "")
-    saved = json.decode<Casebook>(tab.stored(:local, "casebook") else "")
-    expect shown == saved or warns_of_unsaved_work(tab)
+  var rng = random.new(1)
+  for _ in 0..80 {
+    take_step(tab, Step.all[rng.below(Step.all.size)])
+    expect is_all_saved(tab) or warns_of_unsaved_work(tab)
   }
 }
