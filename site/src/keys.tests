@@ -26,6 +26,16 @@ test "Escape drops a stroke that's under way" {
   expect tab.is_visible("Room 202: not painted")
 }
 
+test "Enter doesn't drop a stroke that's under way" {
+  tab = open_inn()
+  tab.hover(tile(202))
+  tab.pointer_down()
+  tab.hover(tile(204))
+  tab.press("enter")
+  tab.pointer_up()
+  expect rooms_marked(tab, :disturbed) == "101 102 111 202 204 212"
+}
+
 test "a stroke stays on its own night if the night changes under it" {
   tab = open_inn()
   tab.hover(tile(202))
