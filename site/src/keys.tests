@@ -26,12 +26,14 @@ test "Escape drops a stroke that's under way" {
   expect tab.is_visible("Room 202: not painted")
 }
 
-test "Enter doesn't drop a stroke that's under way" {
+test "no key but Escape drops a stroke that's under way" {
+  set_time_limit(120s)
+  key = each("enter", "space", "tab", "right", "q", "x", "ctrl+z", "ctrl+shift+z")
   tab = open_inn()
   tab.hover(tile(202))
   tab.pointer_down()
   tab.hover(tile(204))
-  tab.press("enter")
+  tab.press(key)
   tab.pointer_up()
   expect rooms_marked(tab, :disturbed) == "101 102 111 202 204 212"
 }
