@@ -1,5 +1,6 @@
+import json
 import test_tabs { css }
-import ./steps { open_inn, rooms_marked, tile }
+import ./steps { inn, open_inn, rooms_marked, tile }
 
 with test_tabs
 
@@ -28,14 +29,18 @@ test "Escape drops a stroke that's under way" {
 
 test "no key but Escape drops a stroke that's under way" {
   set_time_limit(120s)
-  key = each("enter", "space", "tab", "right", "q", "x", "ctrl+z", "ctrl+shift+z")
   tab = open_inn()
-  tab.hover(tile(202))
-  tab.pointer_down()
-  tab.hover(tile(204))
-  tab.press(key)
-  tab.pointer_up()
-  expect rooms_marked(tab, :disturbed) == "101 102 111 202 204 212"
+  for key in ["enter", "space", "tab", "right", "q", "x", "ctrl+z", "ctrl+shift+z"] {
+    tab.store(:local, "casebook", json.encode(inn()))
+    tab.press("d")
+    expect rooms_marked(tab, :disturbed) == "101 102 111 212"
+    tab.hover(tile(202))
+    tab.pointer_down()
+    tab.hover(tile(204))
+    tab.press(key)
+    tab.pointer_up()
+    expect rooms_marked(tab, :disturbed) == "101 102 111 202 204 212"
+  }
 }
 
 test "a stroke stays on its own night if the night changes under it" {

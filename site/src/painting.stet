@@ -45,9 +45,10 @@ pub fn finish() {
 
 pub fn cancel() { @stroke = none }
 
+// This paints one room at once, and leaves alone any stroke that's under way.
 pub fn dab(room: Room) {
-  begin(room)
-  finish()
+  (night, mark) = (calendar.night, @brush.mark)
+  store.change(book => book.paint(night, [room], mark))
 }
 
 // The pointer may lift anywhere, and not just over a room.
