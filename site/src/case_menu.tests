@@ -111,6 +111,15 @@ test "the example replaces a case only if that's confirmed" {
   expect tab.texts(css(".verdict h2")) == ["Hot water pump + Lobby bar"]
 }
 
+test "before a case is replaced, the page says that only a file is sure to keep it" {
+  tab = open_inn()
+  choose(tab, "Open the example")
+  expect tab.has_text(css("dialog"), "To keep The Inn, save it to a file first.")
+  tab.click("Replace")
+  open_tab("/").click(tile(502))
+  expect tab.is_disabled("Undo")
+}
+
 test "the page says so if what was saved can't be read" {
   tab = open_blank_tab()
   tab.store(:local, "casebook", "damaged")
