@@ -22,7 +22,8 @@ fn switch_if_confirmed(other: Casebook) {
   question = "Replace {store.book.hotel} with {other.hotel}?"
 
   // The history ends at 100 steps, at a reload, and when another tab saves.
-  detail = "Undo brings it back only for a while. To keep {store.book.hotel}, save it to a file first."
+  detail =
+    "Undo brings it back only for a while. To keep {store.book.hotel}, save it to a file first."
   if await dialog.confirm(question, detail: detail, accept: "Replace", is_destructive: true) {
     switch_to(other)
   }
