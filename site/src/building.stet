@@ -47,7 +47,16 @@ pub fn Room.steps_to(self, other: Room) -> Int {
   (@floor - other.floor).abs() + (@bay - other.bay).abs() + Int(@is_front != other.is_front)
 }
 
-pub fn Room.is_near(self, other: Room) -> Bool { @steps_to(other) <= 1 }
+pub fn Room.is_near(self, other: Room) -> Bool {
+  // It's the room itself, or the one across the corridor, next door, above or below.
+  spec is_same_side = @is_front == other.is_front
+  claim result
+    == ((@floor == other.floor and @bay == other.bay)
+      or (is_same_side and @floor == other.floor and (@bay - other.bay).abs() == 1)
+      or (is_same_side and @bay == other.bay and (@floor - other.floor).abs() == 1))
+
+  @steps_to(other) <= 1
+}
 
 pub data Building { floors: Floor, bays: Bay }
 

@@ -72,6 +72,7 @@ pub fn Draft.save_in(self, edit book: Casebook) {
 
   claim succeeds == has_place
   claim if fails { identical(book, old book) }
+  claim if succeeds { book.sources.size == before.size + Int(@original is none) }
   claim if succeeds {
     any it in book.sources {
       (it.kind, it.spot, it.loudness) == (@kind, @spot.moved(@building, building), @loudness)
