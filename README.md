@@ -18,6 +18,10 @@ It opens on an example. **Start your own** gives you a blank hotel.
 3. Read the ranking. Pick any row to see its sound in the building, and the complaints that it leaves unexplained. **Where else could it come from?** searches the hotel for a source that nobody has marked.
 4. Give light sleepers the rooms on the key tags.
 
+If a source is changed or removed while its form is open, by an Undo or in another tab, the form refuses to save or remove it. Undo goes back 100 steps, and is emptied by a reload or by a change in another tab.
+
+A browser holds about 65,000 marks. If it's full, the page keeps a warning in view, and the case can still be saved to a file. A stroke takes about 0.2 s with 300 rooms painted for two weeks and 12 sources, and about 4 s with the largest hotel painted for a month and 30 sources.
+
 **How it works**, on the page, lists the keyboard shortcuts.
 
 ## Open questions
@@ -27,6 +31,9 @@ The brief doesn't settle these, so this is what the page does for now.
 - **Is a source on or off when nobody has said?** It's on. That's the safe choice for tonight's advice, but a forgotten night off can give a source credit or blame that it hasn't earned.
 - **Which rooms are free tonight?** The page has no bookings. It only takes a room to be occupied if it's painted quiet or disturbed tonight.
 - **Does a complaint expire?** No. It keeps its room from light sleepers until it's erased.
+- **Should light sleepers' advice trust a poor explanation?** It does, however low the fit. A source that's far too loud, and off tonight, "explains" every complaint, and so frees the rooms beside them. The alternative is to hold those rooms back while the best fit is under 50%.
+- **Should a resize warn that it moves sources?** It warns only of the marks that it erases. A source whose floor or bay has gone moves to the nearest one, and stays there if the hotel grows again.
+- **When does a night end?** Six hours after midnight. It has its evening's date, which is shown without a year.
 
 ## The model
 
@@ -35,7 +42,7 @@ Its figures are plausible round numbers, and weren't measured in a building. Tak
 - Each level has one corridor, with rooms on both sides. A hotel can have up to 30 guest floors of 40 rooms, and 30 sources.
 - Sound takes its easiest route. It loses 8 dB at a floor, 7 at a wall, 5 at a door, and 4 along each room's width of corridor. An elevator or a pipe riser is as loud on every level.
 - The power of several sources adds up. 30 dB disturbs a guest, and 25 dB wakes a light sleeper.
-- Fit is `explained / (complaints + false alarms)`, rounded down, but at least 1% if anything is explained. A false alarm is a confirmed quiet room that the candidate would have disturbed. A single source wins a tie with a pair.
+- Fit is `explained / (complaints + false alarms)`, rounded down, but at least 1% if anything is explained. A false alarm is a confirmed quiet room that the candidate would have disturbed. A tie goes to a single source, then to whichever explains more, and then to whichever has fewer false alarms.
 - Rooms for light sleepers are ordered by confirmed quiet nights, then by tonight's level, and then by distance from an unexplained complaint.
 
 ## What's proved
@@ -54,14 +61,15 @@ The suggested loudness and the search for an unmarked source have the ranking's 
 |-|-|-|
 | Sound | A route loses just what the easiest chain of floors, walls, doors and corridor does. One source disturbs a room just when it's running and 30 dB arrives. Two disturb it if each brings 27 dB, and don't if both bring less. A room counts as disturbed just when its level reads 30 dB or more. | The size of each loss, the exact table from decibels to power, and other sums of sources. |
 | Fit | It follows the formula above. It's 0% just when nothing is explained, and 100% just when there are complaints, all are explained, and there's no false alarm. | |
-| Ranking | It has each source and each pair of different sources once, and nothing else. The best fit is first, and ties go to a single, and then to whichever explains more. | The Singles and All pairs tabs. |
+| Ranking | It has each source and each pair of different sources once, and nothing else. The best fit is first, and ties go as described above. No candidate is above one that has no more sources, does better on explained complaints or on false alarms, and does no worse on the other. | The Singles and All pairs tabs. |
 | Shortlist and verdict | The shortlist is the ranking without the pairs that fit no better than one of their sources. There's a best explanation just when some candidate explains something, and it's the shortlist's top row. | The verdict's warnings, and following a pick. |
 | Loose ends | The lists have just the unexplained complaints and just the false alarms, once each and newest first. Their sizes are the ranking's figures. | The order within a night, and the reasons given. |
 | Suggested loudness | No loudness fits better, and no softer one fits as well. | |
 | Unmarked source | It goes by the complaints and quiet rooms that are out of the candidate's earshot. No spot in the building fits those better, at any loudness. There's a guess just when a complaint is unexplained. | That the softest of several equally good spots is taken. |
-| Light sleepers | A room in the building is offered, once, just when it's under the waking level with all of tonight's sources running, has never had a complaint, isn't painted as occupied tonight, and isn't beside a complaint that the given suspects leave unexplained. Most quiet nights come first, and then the lower level. | That the page gives the best explanation as the suspects, which rooms count as beside each other, and the last tie, by distance. |
-| Changes | Painting, clearing a night and ticking a source's night do that, and leave every other night, room and source alone. Saving or removing a source leaves the marks and the other sources alone, and one is refused only outside the building or past the 30th. Resizing keeps just the marks of the rooms that remain, and changes nothing about a source but its spot. | Where a resize moves a source to. |
-| A case | No mark or source lies outside the building, and no two sources share an id. An unused id is always found, without a panic. | That a removed source's id isn't given out again. It can be after an Undo, in another case, or if a file has used up the ids. |
+| Light sleepers | A room in the building is offered, once, just when it's under the waking level with all of tonight's sources running, has never had a complaint, isn't painted as occupied tonight, and isn't beside a complaint that the given suspects leave unexplained. Beside means next door, across the corridor, above or below. Most quiet nights come first, and then the lower level. | That the page gives the best explanation as the suspects, and the last tie, by distance. |
+| Changes | Painting, clearing a night and ticking a source's night do that, and leave every other night, room and source alone. Saving or removing a source leaves the marks and the other sources alone, and one is refused only outside the building or past the 30th. Resizing keeps just the marks of the rooms that remain, and changes nothing about a source but its spot. A source on the roof stays on the roof, and otherwise moves only if its floor or bay has gone, to the nearest one. | |
+| A source's form | Whatever has happened to the case since it opened, Save and Remove touch no mark, and no source but one with the id, name, kind, spot and loudness that the form opened on, allowing for a resize. Save keeps that source's nights off, and stores the form's kind, loudness and spot, which moves with a resize. It's refused just when that source isn't there, or for a 31st. | The name that's saved, and that the buttons go through these rules. |
+| A case | No mark or source lies outside the building, and no two sources share an id. An unused id is always found, without a panic. | That a removed source's id isn't given out again. It can be after an Undo, in another case, or if a file has used up the ids, which is why a form and a pick compare more than the id. |
 
 ## What's checked as it runs
 
@@ -72,11 +80,11 @@ The suggested loudness and the search for an unmarked source have the ranking's 
 ## How the rest is tested
 
 - Sound is compared with a slow step-by-step spread, and with floating-point decibels.
-- All that the page draws and does is only tested. Page tests read back the ranking, the lists and the drawing for a small case that was worked out separately (`steps.tests`). They also cover interrupted strokes, undo, two tabs at once, files, extreme ids and dates, a phone's screen and the largest hotel.
+- All that the page draws and does is only tested. Page tests read back the ranking, the lists and the drawing for a small case that was worked out separately (`steps.tests`). They also cover interrupted strokes, undo, two tabs at once, forms that outlast what they were opened on, full storage, files, extreme ids and dates, a phone's screen and the largest hotel.
 
 ## The code
 
-It's all in site/src. The rules have no vars or views: `building`, `sound`, `source`, `evidence`, `ranking`, `refuges`, `search` and `casebook`. The lemmas for `search` are in `proofs/search`. The main state is in `store`, `clock`, `calendar`, `inquiry`, `painting` and `drafting`, and `app` puts the views together.
+It's all in site/src. The rules have no vars or views: `building`, `sound`, `source`, `evidence`, `ranking`, `refuges`, `search`, `casebook` and `draft`. The lemmas for `search` are in `proofs/search`. The main state is in `store`, `clock`, `calendar`, `inquiry`, `painting` and `drafting`, and `app` puts the views together.
 
 The page uses Stet's look, data tables, tabs, menus, dialogs, toasts, tooltips, shortcuts, file button, icons and undo. It leaves out three parts that might seem to fit:
 
