@@ -1,4 +1,4 @@
-import test_tabs { css, open_tab, wait }
+import test_tabs { css, open_blank_tab, open_tab, wait }
 import ./steps { rooms_marked, tile }
 
 with test_tabs
@@ -33,6 +33,14 @@ test "tonight lasts until six in the morning" {
   wait(10m)
   expect tab.name_of(css(".night:nth-child(8)")) == "Tue, Mar 2: not painted"
   expect tab.is_visible("Sun, Feb 28: 10 disturbed")
+}
+
+test "tonight goes by the hotel's own clock" {
+  // It's one in the morning there, and nine in UTC.
+  tab = open_blank_tab()
+  tab.set_time_zone("America/Los_Angeles")
+  tab.visit("/")
+  expect tab.name_of(css(".night:nth-child(8)")) == "Sun, Feb 28: not painted"
 }
 
 test "a night's bar is in proportion to its marks" {
