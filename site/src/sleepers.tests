@@ -1,7 +1,9 @@
-import test_tabs { css }
-import ./fixtures { pump_in }
+import test_tabs { BrowserTab, css }
+import ./building { Building, Spot, basement }
+import ./casebook { Casebook }
+import ./fixtures { pump_in, room }
 import ./source { Source }
-import ./steps { inn, open_case, open_inn }
+import ./steps { february, inn, open_case, open_inn, tile }
 
 with test_tabs
 
@@ -59,4 +61,72 @@ test "a complaint keeps its neighbors back until the best explanation covers it"
   tab.click("Bar active on Sun, Feb 28")
   expect tab.texts(css(".verdict h2")) == ["Pump + Pump 212"]
   expect tab.texts(css(".sleepers strong")).has("210")
+}
+
+// The only source is so loud that it reaches every room, and it's off tonight.
+fn open_loud_pump() -> BrowserTab {
+  var book = Casebook("The Lodge", Building { floors: 2, bays: 6 })
+  spot = Spot { level: basement, bay: 1, row: :corridor }
+  book.put_source(Source { id: 1, name: "Pump", kind: :pump, spot, loudness: 90 })
+  book.paint(february(28), [room(105)], :disturbed)
+  book.paint(february(28), [room(111), room(212)], :quiet)
+  tab = open_case(book)
+  tab.click("Pump active on Mon, Mar 1")
+  tab.click(css(".sleepers button"))
+  tab
+}
+
+fn held_back(tab: BrowserTab) -> Text {
+  offered = tab.texts(css(".sleepers strong"))
+  tab.texts(css(".room .tag")).filter(number => not offered.has(number)).sorted().join(" ")
+}
+
+fn paint(tab: BrowserTab, brush: Str, number: Int) {
+  tab.click(brush)
+  tab.click(tile(number))
+}
+
+test "an explanation that fits under 50% doesn't free the rooms beside a complaint" {
+  tab = open_loud_pump()
+  expect tab.texts(css(".dial, .sum")) == ["33% fit", "1 explained + 0 unexplained = 1 complaint"]
+  expect tab.is_visible("Every complaint is explained.")
+  expect held_back(tab) == "103 105 106 107 205"
+  expect tab.texts(css(".sleepers .alert")) == [
+    "The best explanation's fit is too poor to rely on, so here every complaint counts as unexplained.",
+  ]
+
+  // The two quiet rooms come first. Every room is at 0 dB, so the rest goes by distance from 105.
+  expect tab.texts(css(".sleepers strong")).join(" ")
+    == "212 111 112 202 210 211 102 110 201 204 208 209 101 104 108 109 203 206 207"
+}
+
+test "an explanation that fits 50% frees the rooms beside a complaint" {
+  tab = open_loud_pump()
+  paint(tab, "Erase", 212)
+  expect tab.texts(css(".dial")) == ["50% fit"]
+  expect held_back(tab) == "105"
+  expect tab.count(css(".sleepers .alert")) == 0
+}
+
+test "even a perfect fit frees no room until one is confirmed quiet, on any night" {
+  tab = open_loud_pump()
+  paint(tab, "Erase", 212)
+  paint(tab, "Empty", 111)
+  expect tab.texts(css(".dial")) == ["100% fit"]
+  expect held_back(tab) == "103 105 106 107 205"
+  expect tab.texts(css(".sleepers .alert")) == [
+    "The best explanation can't be relied on until a room is confirmed quiet, so here every complaint counts as unexplained.",
+  ]
+
+  tab.click("Mon, Mar 1: not painted")
+  paint(tab, "Quiet", 212)
+  expect held_back(tab) == "105 212"
+  expect tab.count(css(".sleepers .alert")) == 0
+}
+
+test "the panel doubts no explanation when there isn't one" {
+  tab = open_loud_pump()
+  tab.click("Pump active on Sun, Feb 28")
+  expect held_back(tab) == "103 105 106 107 205"
+  expect tab.count(css(".sleepers .alert")) == 0
 }
