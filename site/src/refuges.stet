@@ -94,6 +94,15 @@ spec fn is_beside_a_mystery(room: Room, book: Casebook, suspects: [Source]) -> B
   }
 }
 
+// Somebody has confirmed a quiet room, and the suspects explain at least as many complaints as they
+// get marks wrong, which is a fit of 50% or more.
+spec fn can_be_relied_on(suspects: [Source], book: Casebook) -> Bool {
+  counts = evidence.tally(suspects, book.marks)
+  (any _, mark in book.marks { mark == :quiet })
+    and counts.explained > 0
+    and counts.explained >= counts.unexplained + counts.false_alarms
+}
+
 // The rooms to offer, if `suspects` are the best explanation of the complaints.
 pub fn advise(book: Casebook, tonight: Date, suspects: [Source]) -> List<Refuge> {
   require suspects.size <= max_sources
@@ -101,6 +110,12 @@ pub fn advise(book: Casebook, tonight: Date, suspects: [Source]) -> List<Refuge>
   // This line carries the claims of `find` over to what the page shows.
   claim result == find(book, tonight, evidence.stays_found(:unexplained, suspects, book.marks))
   claim every it in result { not is_beside_a_mystery(it.room, book, suspects) }
+
+  // Nobody is put beside a complaint on the word of a doubtful explanation.
+  claim can_be_relied_on(suspects, book) or every it in result {
+    every stay, mark in book.marks { mark != :disturbed or stay.room.steps_to(it.room) > 1 }
+  }
+
   claim every room: Room {
     if book.building.has_room(room) and is_refuge(room, book, tonight, []) {
       is_beside_a_mystery(room, book, suspects) or any it in result { it.room == room }
