@@ -31,7 +31,6 @@ The brief doesn't settle these, so this is what the page does for now.
 - **Is a source on or off when nobody has said?** It's on. That's the safe choice for tonight's advice, but a forgotten night off can give a source credit or blame that it hasn't earned.
 - **Which rooms are free tonight?** The page has no bookings. It only takes a room to be occupied if it's painted quiet or disturbed tonight.
 - **Does a complaint expire?** No. It keeps its room from light sleepers until it's erased.
-- **Should light sleepers' advice trust a poor explanation?** It does, however low the fit. A source that's far too loud, and off tonight, "explains" every complaint, and so frees the rooms beside them. The alternative is to hold those rooms back while the best fit is under 50%.
 - **Should a resize warn that it moves sources?** It warns only of the marks that it erases. A source whose floor or bay has gone moves to the nearest one, and stays there if the hotel grows again.
 - **When does a night end?** Six hours after midnight. It has its evening's date, which is shown without a year.
 
@@ -44,6 +43,7 @@ Its figures are plausible round numbers, and weren't measured in a building. Tak
 - The power of several sources adds up. 30 dB disturbs a guest, and 25 dB wakes a light sleeper.
 - Fit is `explained / (complaints + false alarms)`, rounded down, but at least 1% if anything is explained. A false alarm is a confirmed quiet room that the candidate would have disturbed. A tie goes to a single source, then to whichever explains more, and then to whichever has fewer false alarms.
 - Rooms for light sleepers are ordered by confirmed quiet nights, then by tonight's level, and then by distance from an unexplained complaint.
+- That advice relies on the best explanation only if it fits 50% or more, and some room is confirmed quiet, on any night. Otherwise the panel says why not, and the advice counts every complaint as unexplained.
 
 ## What's proved
 
@@ -66,7 +66,7 @@ The suggested loudness and the search for an unmarked source have the ranking's 
 | Loose ends | The lists have just the unexplained complaints and just the false alarms, once each and newest first. Their sizes are the ranking's figures. | The order within a night, and the reasons given. |
 | Suggested loudness | No loudness fits better, and no softer one fits as well. | |
 | Unmarked source | It goes by the complaints and quiet rooms that are out of the candidate's earshot. No spot in the building fits those better, at any loudness. There's a guess just when a complaint is unexplained. | That the softest of several equally good spots is taken. |
-| Light sleepers | A room in the building is offered, once, just when it's under the waking level with all of tonight's sources running, has never had a complaint, isn't painted as occupied tonight, and isn't beside a complaint that the given suspects leave unexplained. Beside means next door, across the corridor, above or below. Most quiet nights come first, and then the lower level. | That the page gives the best explanation as the suspects, and the last tie, by distance. |
+| Light sleepers | A room in the building is offered, once, just when it's under the waking level with all of tonight's sources running, has never had a complaint, isn't painted as occupied tonight, and isn't beside a complaint that the given suspects leave unexplained. If they fit under 50%, or no room is confirmed quiet, that's every complaint. Beside means next door, across the corridor, above or below. Most quiet nights come first, and then the lower level. | That the page gives the best explanation as the suspects, the panel's note when it's in doubt, and the last tie, by distance. |
 | Changes | Painting, clearing a night and ticking a source's night do that, and leave every other night, room and source alone. Saving or removing a source leaves the marks and the other sources alone, and one is refused only outside the building or past the 30th. Resizing keeps just the marks of the rooms that remain, and changes nothing about a source but its spot. A source on the roof stays on the roof, and otherwise moves only if its floor or bay has gone, to the nearest one. | |
 | A source's form | Whatever has happened to the case since it opened, Save and Remove touch no mark, and no source but one with the id, name, kind, spot and loudness that the form opened on, allowing for a resize. Save keeps that source's nights off, and stores the form's kind, loudness and spot, which moves with a resize. It's refused just when that source isn't there, or for a 31st. | The name that's saved, and that the buttons go through these rules. |
 | A case | No mark or source lies outside the building, and no two sources share an id. An unused id is always found, without a panic. | That a removed source's id isn't given out again. It can be after an Undo, in another case, or if a file has used up the ids, which is why a form and a pick compare more than the id. |

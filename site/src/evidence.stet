@@ -92,6 +92,17 @@ pub fn Tally.fit(self) -> Int {
   max(1, 100 * @explained / (@explained + @unexplained + @false_alarms))
 }
 
+// Under this percentage, a candidate gets more wrong than right.
+const weak_fit = 50
+
+pub type Doubt = poor_fit | nothing_quiet
+
+// Why an explanation with this tally can't be relied on, or none if it can.
+pub fn Tally.doubt(self, marks: Marks) -> Doubt? {
+  if @fit() < weak_fit { return :poor_fit }
+  if marks.any((_, mark) => mark == :quiet) { none } else { :nothing_quiet }
+}
+
 // The stays with this finding, newest first.
 pub fn stays_found(finding: Finding, sources: [Source], marks: Marks) -> List<Stay> {
   require sources.size <= max_sources

@@ -9,6 +9,7 @@ pub live complaints = store.book.marks.count((_, mark) => mark == :disturbed)
 pub live ranked = ranking.rank(store.book.sources, store.book.marks)
 pub live shortlist = ranking.shortlist(@ranked)
 pub live leader = ranking.leader(@ranked)
+pub live doubt = @leader?.tally.doubt(store.book.marks)
 
 // The name has to match too, since other sources can have the ids after an Undo, or in another
 // case.

@@ -103,12 +103,15 @@ spec fn can_be_relied_on(suspects: [Source], book: Casebook) -> Bool {
     and counts.explained >= counts.unexplained + counts.false_alarms
 }
 
-// The rooms to offer, if `suspects` are the best explanation of the complaints.
+// The rooms to offer, if `suspects` are the best explanation of the complaints. If they're in
+// doubt, every complaint counts as unexplained.
 pub fn advise(book: Casebook, tonight: Date, suspects: [Source]) -> List<Refuge> {
   require suspects.size <= max_sources
 
+  spec relied_on = if can_be_relied_on(suspects, book) { suspects } else { [] }
+
   // This line carries the claims of `find` over to what the page shows.
-  claim result == find(book, tonight, evidence.stays_found(:unexplained, suspects, book.marks))
+  claim result == find(book, tonight, evidence.stays_found(:unexplained, relied_on, book.marks))
   claim every it in result { not is_beside_a_mystery(it.room, book, suspects) }
 
   // Nobody is put beside a complaint on the word of a doubtful explanation.
@@ -118,11 +121,14 @@ pub fn advise(book: Casebook, tonight: Date, suspects: [Source]) -> List<Refuge>
 
   claim every room: Room {
     if book.building.has_room(room) and is_refuge(room, book, tonight, []) {
-      is_beside_a_mystery(room, book, suspects) or any it in result { it.room == room }
+      is_beside_a_mystery(room, book, relied_on) or any it in result { it.room == room }
     }
   }
 
-  find(book, tonight, evidence.stays_found(:unexplained, suspects, book.marks))
+  doubt = evidence.tally(suspects, book.marks).doubt(book.marks)
+  prove (doubt is none) == can_be_relied_on(suspects, book)
+  trusted: [Source] = if doubt is none { suspects } else { [] }
+  find(book, tonight, evidence.stays_found(:unexplained, trusted, book.marks))
 }
 
 fn clearance(room: Room, unexplained: [Stay]) -> Int {

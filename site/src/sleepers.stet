@@ -1,5 +1,6 @@
 // The rooms to give light sleepers tonight, as a row of key tags.
 import ./clock
+import ./evidence { Doubt }
 import ./inquiry
 import ./refuges { Refuge, waking_level }
 import ./store
@@ -20,6 +21,11 @@ pub view LightSleepers() {
         "Under {waking_level} dB with all of tonight's sources running, never complained of, and not beside an unexplained complaint."
       </p>
     </hgroup>
+    if inquiry.doubt is some(doubt) {
+      <p class="alert warning">
+        "{explain(doubt)}, so here every complaint counts as unexplained."
+      </p>
+    }
     if @offers.is_empty() {
       <p class="alert warning">"No room is safe for a light sleeper tonight."</p>
     } else {
@@ -33,6 +39,11 @@ pub view LightSleepers() {
       </button>
     }
   </section>
+}
+
+table explain(doubt: Doubt) -> Str {
+  :poor_fit      => "The best explanation's fit is too poor to rely on"
+  :nothing_quiet => "The best explanation can't be relied on until a room is confirmed quiet"
 }
 
 view KeyTag(offer: Refuge) {

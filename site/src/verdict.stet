@@ -2,10 +2,6 @@
 import ./drafting
 import ./inquiry
 import ./ranking { Candidate }
-import ./store
-
-// Under this percentage, a candidate gets more wrong than right.
-const weak_fit = 50
 
 pub view Verdict() {
   <section class="panel verdict" aria-label="Verdict">
@@ -57,9 +53,9 @@ view Doubts(leader: Candidate) {
     it => it.ids() != leader.ids() and it.tally.fit() == leader.tally.fit()
   )
 
-  if leader.tally.fit() < weak_fit {
+  if inquiry.doubt == :poor_fit {
     <p class="doubt">"Even this fits poorly. A source may be missing, or in the wrong place."</p>
-  } else if not store.book.marks.any((_, mark) => mark == :quiet) {
+  } else if inquiry.doubt == :nothing_quiet {
     <p class="doubt">"No room is confirmed quiet yet, so nothing counts against a loud source."</p>
   } else if @rival is some(rival) {
     <p class="doubt">"{rival.name()} fits just as well. Paint more rooms to tell them apart."</p>
