@@ -126,3 +126,27 @@ test "the page says so if what was saved can't be read" {
   tab.visit("/")
   expect tab.has_text(css(".alert"), "couldn't be read")
 }
+
+test "a file or a saved case with twins opens, and only the later twin is renamed" {
+  text = json.encode(inn())
+    .replace(`"Pump"`, `"Elevator"`)
+    .replace(`"Bar"`, `"Elevator"`)
+    .replace(`"Fan"`, `"Elevator 2"`)
+  is_file = each(true, false)
+  tab = open_blank_tab()
+  if not is_file { tab.store(:local, "casebook", text) }
+  tab.visit("/")
+  if is_file {
+    tab.add_file("inn.json", "application/json", text.bytes)
+    tab.type(css("[type=file]"), "inn.json")
+    tab.click("Replace")
+  }
+
+  expect tab.texts(css(".source strong")) == ["Elevator", "Elevator 3", "Elevator 2"]
+  tab.click("Save a file")
+  expect tab.downloads()[0].body.utf8()
+    == json.encode(inn())
+      .replace(`"Pump"`, `"Elevator"`)
+      .replace(`"Bar"`, `"Elevator 3"`)
+      .replace(`"Fan"`, `"Elevator 2"`)
+}

@@ -133,3 +133,25 @@ test "a 31st source is refused, and nothing is saved" {
   expect tab.is_visible("A hotel can have up to 30 sources. Remove one first.")
   expect tab.count(css(".source")) == 30 and tab.is_disabled("Undo")
 }
+
+test "a source that's saved under another's name is numbered, and then keeps its name" {
+  tab = open_inn()
+  for name in ["Elevator", "Elevator 2"] {
+    tab.click("Add a source")
+    tab.type("Kind", "elevator")
+    expect tab.texts(css("p.placing")) == ["Click where “{name}” stands."]
+    tab.click("Save source")
+  }
+
+  for name in ["Elevator 2", "Elevator"] {
+    tab.click("Change {name}")
+    tab.click("Save source")
+  }
+
+  tab.click("Change Fan")
+  tab.type("Name", " Pump ")
+  tab.click("Save source")
+  expect tab.texts(css(".source strong")) == ["Pump", "Bar", "Pump 2", "Elevator", "Elevator 2"]
+  tab.click("Singles")
+  expect tab.texts(css(".row-link")).sorted() == ["Bar", "Elevator", "Elevator 2", "Pump", "Pump 2"]
+}
