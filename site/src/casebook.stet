@@ -1,6 +1,7 @@
 // Everything that the team has recorded about one hotel, and the changes that they can make to it.
 import json { Json }
 import time { Date }
+import unicode
 import ./building { Building, Room }
 import ./evidence { Mark, Marks, Stay }
 import ./source { Source, max_sources }
@@ -24,6 +25,12 @@ pub type Casebook {
   claim every source in @sources { @building.has(source.spot) }
   claim every later in 0..@sources.size {
     every earlier in 0..later { @sources[earlier].id != @sources[later].id }
+  }
+  // An engineer can be told which source to inspect.
+  claim every later in 0..@sources.size {
+    every earlier in 0..later {
+      unicode.trim(@sources[earlier].name) != unicode.trim(@sources[later].name)
+    }
   }
 
 pub Casebook is Json
