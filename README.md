@@ -18,6 +18,8 @@ It opens on an example. **Start your own** gives you a blank hotel.
 3. Read the ranking. Pick any row to see its sound in the building, and the complaints that it leaves unexplained. **Where else could it come from?** searches the hotel for a source that nobody has marked.
 4. Give light sleepers the rooms on the key tags.
 
+No two sources share a name. One that's saved under another's name, typed or left blank, gets the lowest free number from 2, as in "Elevator 2". Names are compared exactly, after trimming any kind of space. If a file or a saved case has twins, the first keeps its name and the later ones are numbered in order.
+
 If a source is changed or removed while its form is open, by an Undo or in another tab, the form refuses to save or remove it. Undo goes back 100 steps, and is emptied by a reload or by a change in another tab.
 
 A browser holds about 65,000 marks. If it's full, the page keeps a warning in view, and the case can still be saved to a file. A stroke takes about 0.2 s with 300 rooms painted for two weeks and 12 sources, and about 4 s with the largest hotel painted for a month and 30 sources.
@@ -68,8 +70,9 @@ The suggested loudness and the search for an unmarked source have the ranking's 
 | Unmarked source | It goes by the complaints and quiet rooms that are out of the candidate's earshot. No spot in the building fits those better, at any loudness. There's a guess just when a complaint is unexplained. | That the softest of several equally good spots is taken. |
 | Light sleepers | A room in the building is offered, once, just when it's under the waking level with all of tonight's sources running, has never had a complaint, isn't painted as occupied tonight, and isn't beside a complaint that the given suspects leave unexplained. If they fit under 50%, or no room is confirmed quiet, that's every complaint. Beside means next door, across the corridor, above or below. Most quiet nights come first, and then the lower level. | That the page gives the best explanation as the suspects, the panel's note when it's in doubt, and the last tie, by distance. |
 | Changes | Painting, clearing a night and ticking a source's night do that, and leave every other night, room and source alone. Saving or removing a source leaves the marks and the other sources alone, and one is refused only outside the building or past the 30th. Resizing keeps just the marks of the rooms that remain, and changes nothing about a source but its spot. A source on the roof stays on the roof, and otherwise moves only if its floor or bay has gone, to the nearest one. | |
-| A source's form | Whatever has happened to the case since it opened, Save and Remove touch no mark, and no source but one with the id, name, kind, spot and loudness that the form opened on, allowing for a resize. Save keeps that source's nights off, and stores the form's kind, loudness and spot, which moves with a resize. It's refused just when that source isn't there, or for a 31st. | The name that's saved, and that the buttons go through these rules. |
-| A case | No mark or source lies outside the building, and no two sources share an id. An unused id is always found, without a panic. | That a removed source's id isn't given out again. It can be after an Undo, in another case, or if a file has used up the ids, which is why a form and a pick compare more than the id. |
+| A source's form | Whatever has happened to the case since it opened, Save and Remove touch no mark, and no source but one with the id, name, kind, spot and loudness that the form opened on, allowing for a resize. Save keeps that source's nights off, and stores the form's kind, loudness and spot, which moves with a resize. A source saved under its own name keeps it. Save is refused just when that source isn't there, or for a 31st. | That a name is trimmed, that a blank one is the kind's, and that the buttons go through these rules. |
+| Names | A source that's saved keeps the name that it asks for unless another has it, and otherwise gets the lowest free number. Opening a case changes nothing about its sources but the names of later twins, and a case that the page saved opens unchanged. | Which numbers a file's twins get, and the JSON text itself. |
+| A case | No mark or source lies outside the building, and no two sources share an id or a name. An unused id is always found, without a panic. | That a removed source's id isn't given out again. It can be after an Undo, in another case, or if a file has used up the ids, which is why a form and a pick compare more than the id. |
 
 ## What's checked as it runs
 
@@ -84,7 +87,7 @@ The suggested loudness and the search for an unmarked source have the ranking's 
 
 ## The code
 
-It's all in site/src. The rules have no vars or views: `building`, `sound`, `source`, `evidence`, `ranking`, `refuges`, `search`, `casebook` and `draft`. The lemmas for `search` are in `proofs/search`. The main state is in `store`, `clock`, `calendar`, `inquiry`, `painting` and `drafting`, and `app` puts the views together.
+It's all in site/src. The rules have no vars or views: `building`, `sound`, `source`, `names`, `evidence`, `ranking`, `refuges`, `search`, `casebook` and `draft`. The lemmas for `search` are in `proofs/search`. The main state is in `store`, `clock`, `calendar`, `inquiry`, `painting` and `drafting`, and `app` puts the views together.
 
 The page uses Stet's look, data tables, tabs, menus, dialogs, toasts, tooltips, shortcuts, file button, icons and undo. It leaves out three parts that might seem to fit:
 

@@ -1,9 +1,9 @@
 // Everything that the team has recorded about one hotel, and the changes that they can make to it.
 import json { Json }
 import time { Date }
-import unicode
 import ./building { Building, Room }
 import ./evidence { Mark, Marks, Stay }
+import ./names
 import ./source { Source, max_sources }
 
 // Only a file that was edited by hand has an id above this, which leaves room for one more id than
@@ -29,11 +29,55 @@ pub type Casebook {
   // An engineer can be told which source to inspect.
   claim every later in 0..@sources.size {
     every earlier in 0..later {
-      unicode.trim(@sources[earlier].name) != unicode.trim(@sources[later].name)
+      not names.is_same(@sources[earlier].name, @sources[later].name)
     }
   }
 
-pub Casebook is Json
+// A casebook as a file or the browser holds it, where sources may share a name.
+data SavedCase {
+  hotel: Text,
+  is_example: Bool = false,
+  building: Building,
+  sources: List<Source> = [],
+  marks: Marks = Map(),
+  highest_id: Int = 0,
+}
+
+pub SavedCase is Json
+
+pub Casebook is StandIn {
+  fn stand_in(self) -> SavedCase {
+    SavedCase {
+      hotel: @hotel,
+      is_example: @is_example,
+      building: @building,
+      sources: @sources,
+      marks: @marks,
+      highest_id: @highest_id,
+    }
+  }
+
+  fn from_stand_in(take saved: SavedCase) -> Casebook? {
+    SavedCase { hotel, is_example, building, sources, marks, highest_id } = take saved
+    is_sound = sources.size <= max_sources
+      and Set.of(sources.map(source => source.id)).size == sources.size
+      and sources.all(source => building.has(source.spot))
+      and marks.all((stay, _) => building.has_room(stay.room))
+    if not is_sound { return none }
+    Casebook {
+      hotel,
+      is_example,
+      building,
+      sources: names.number_twins(sources),
+      marks,
+      highest_id,
+    }
+  }
+}
+
+pub proof fn a_saved_case_opens_unchanged(book: Casebook) {
+  claim Casebook.from_stand_in(book.stand_in()) == book
+}
 
 pub fn Casebook.new(hotel: Str, building: Building) -> Casebook { Casebook { hotel, building } }
 
@@ -112,17 +156,19 @@ spec fn differ_only_at(id: Int, some_sources: [Source], others: [Source]) -> Boo
     and (every source in others { source.id == id or some_sources.has(source) })
 }
 
-// Adds a source, or replaces the one that has its id.
+// Adds a source, or replaces the one that has its id. If another has its name, it gets a number.
 pub fn Casebook.put_source(edit self, take source: Source) {
   spec given = old source
+  spec name = names.free_name(given.name, given.id, old @sources)
   spec has_place = old @sources.size < max_sources or (old @sources).any(it => it.id == given.id)
   claim succeeds == (@building.has(given.spot) and has_place)
-  claim if fails { identical(self, old self) } else { @sources.has(given) }
+  claim if fails { identical(self, old self) } else { @sources.has(Source { ..given, name }) }
   claim differ_only_at(given.id, @sources, old @sources)
   claim identical(@marks, old @marks) and @building == old @building
   claim @highest_id >= old @highest_id
 
   if not @building.has(source.spot) { fail Refusal.outside_building }
+  source.name = names.free_name(source.name, source.id, @sources)
   if @sources.find_where(other => other.id == source.id) is some(at) {
     @sources[at] = source
   } else {

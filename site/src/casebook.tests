@@ -43,6 +43,21 @@ test "a casebook reads back, unless it has a mark outside its building" {
   expect json.try_decode<Casebook>(text.replace(`"floor":3`, `"floor":4`)) is none
 }
 
+test "a case is read and written just as the first release saved it" {
+  text = `{"hotel":"Inn","is_example":false,"building":{"floors":3,"bays":4},"sources":[{"id":307,"name":"Pump 307","kind":"pump","spot":{"level":3,"bay":4,"row":"front"},"loudness":40,"nights_off":["2026-03-02"]}],"marks":[[{"night":"2026-03-01","room":{"floor":1,"bay":1,"is_front":true}},"disturbed"],[{"night":"2026-03-01","room":{"floor":3,"bay":4,"is_front":true}},"disturbed"],[{"night":"2026-03-02","room":{"floor":1,"bay":1,"is_front":true}},"quiet"]],"highest_id":307}`
+  expect json.try_decode<Casebook>(text) == inn()
+  expect json.encode(inn()) == text
+  expect json.try_decode<Casebook>(`{"hotel":"Inn","building":{"floors":3,"bays":4}}`)
+    == Casebook("Inn", inn().building)
+}
+
+test "a case file is refused if it has a 31st source" {
+  count = each(30, 31)
+  sources = List.filled_by(count, id => Source { ..pump_in(101, 40), id })
+  text = json.encode(SavedCase { ..inn().stand_in(), sources })
+  expect (json.try_decode<Casebook>(text) is none) == (count == 31)
+}
+
 test "a case file is refused if two sources share an id, or one is outside or too loud" {
   var book = inn()
   book.put_source(pump_in(101, 50))

@@ -1,7 +1,9 @@
 // What a source's form holds, and what saving it does to a casebook. The casebook can change while
 // the form is open, by an Undo or in another tab.
+import unicode
 import ./building { Building, Spot }
 import ./casebook { Casebook, Refusal }
+import ./names
 import ./source { Kind, Loudness, Source, max_sources }
 
 // `original` is the source as it was when the form opened, or none for a new one. Its spot and
@@ -51,9 +53,11 @@ fn Draft.original_in(self, book: Casebook) -> Source? {
 // The nights come from the casebook, since they can be ticked while the draft is open.
 pub fn Draft.source_in(self, book: Casebook) -> Source {
   current = @original_in(book)
+  id = current?.id else book.unused_id()
+  typed = unicode.trim(@name)
   Source {
-    id: current?.id else book.unused_id(),
-    name: if @name.is_blank() { @kind.label } else { @name.trim() },
+    id,
+    name: names.free_name(if typed.is_empty() { @kind.label } else { typed }, id, book.sources),
     kind: @kind,
     spot: @spot.moved(@building, book.building),
     loudness: @loudness,
@@ -77,6 +81,14 @@ pub fn Draft.save_in(self, edit book: Casebook) {
     any it in book.sources {
       (it.kind, it.spot, it.loudness) == (@kind, @spot.moved(@building, building), @loudness)
     }
+  }
+
+  // A source that's saved under its own name keeps it.
+  claim if succeeds
+      and @original is some(seen)
+      and seen.name == unicode.trim(@name)
+      and seen.name != "" {
+    any it in book.sources { it.id == seen.id and it.name == seen.name }
   }
 
   // Nothing is overwritten that the person didn't see, and no source forgets a night off.
