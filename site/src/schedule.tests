@@ -1,4 +1,5 @@
 import test_tabs { css, open_tab }
+import ./steps { open_inn }
 
 with test_tabs
 
@@ -21,4 +22,31 @@ test "a source that's switched off explains nothing on that night, and only that
   expect tab.is_visible("Room 416: disturbed, unexplained")
   tab.click("Sat, Feb 27: 7 disturbed")
   expect tab.is_visible("Room 416: disturbed, explained")
+}
+
+test "names that differ only at their ends or in their spaces don't look the same" {
+  long = "SERVICE_ELEVATOR_BEHIND_THE_KITCHEN_BY_THE_LOADING_BAY_DOORS"
+  tab = open_inn()
+  for (old_name, name) in [("Pump", long), ("Bar", "Fan A"), ("Fan", "Fan  A")] {
+    tab.click("Change {old_name}")
+    tab.type("Name", name)
+    tab.click("Save source")
+  }
+
+  // Its number takes this name past the field's limit, and it can still be saved.
+  tab.click("Add a source")
+  tab.type("Name", long)
+  tab.click("Save source")
+  tab.click("Change {long} 2")
+  tab.click("Save source")
+  expect tab.texts(css(".source strong")).last() == "{long} 2" and tab.count(css("form")) == 0
+
+  // The long name takes more lines than a short one, so its end isn't cut off.
+  boxes = tab.bounding_boxes(css(".source strong"))
+  expect boxes[0].height > boxes[1].height
+
+  // The ranking shows both spaces, so one of the fans' names is wider.
+  tab.click("Singles")
+  fans = tab.bounding_boxes(css(".row-link", text: "Fan A"))
+  expect fans.size == 2 and fans[0].width != fans[1].width
 }
