@@ -1,5 +1,5 @@
 .source { display: flex; align-items: center; gap: 0.6rem; width: 100%; text-align: start; line-height: 1.3; }
-.source strong { display: block; max-width: 11rem; overflow: hidden; text-overflow: ellipsis; }
+.source strong { display: block; max-width: 11rem; white-space: pre-wrap; overflow-wrap: break-word; }
 .source:hover strong { text-decoration: underline; }
 .pencil { margin-left: auto; color: var(--muted-foreground); font-size: 0.75rem; }
 .source small { display: block; color: var(--muted-foreground); }

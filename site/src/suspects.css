@@ -2,7 +2,7 @@
 .suspects :global(:is(th, td)) { height: auto; padding: 0.35rem 0.4rem; }
 .suspects :global(th), .suspects :global(th button) { font-size: 0.72rem; line-height: 1.15; white-space: normal; }
 
-.row-link { min-height: 0; text-align: start; white-space: normal; overflow-wrap: anywhere; }
+.row-link { min-height: 0; text-align: start; white-space: pre-wrap; overflow-wrap: anywhere; }
 
 .fit {
   display: inline-block;

@@ -1,6 +1,6 @@
 .verdict { gap: 0.4rem; border-color: light-dark(#f0d49a, #5a451c); background: light-dark(#fff7e3, #211b12); }
 .verdict > header { align-items: center; }
-h2 { margin: 0.15rem 0 0; font-size: 1.5rem; }
+h2 { margin: 0.15rem 0 0; font-size: 1.5rem; white-space: pre-wrap; }
 .standing { color: light-dark(#835200, var(--sound)); font-size: 0.8rem; font-weight: 650; }
 
 .dial {
