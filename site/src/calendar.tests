@@ -1,9 +1,10 @@
 import json
+import random
 import test_tabs { BrowserTab, css, wait }
 import time { Date }
 import ./casebook { Casebook }
 import ./fixtures { room }
-import ./steps { inn, open_case, open_inn }
+import ./steps { choose, inn, open_case, open_inn, tile }
 
 with test_tabs
 
@@ -56,4 +57,64 @@ test "the way back appears when tonight moves on and leaves the week on show beh
   wait(22h)
   tab.click("Back to tonight")
   expect heading(tab) == "The Inn on the night of Tue, Mar 2"
+}
+
+type Step = old_file | same_file | blank_file | paint | rename | earlier_week | undo | redo
+
+fn saved_case(tab: BrowserTab) -> Casebook {
+  json.decode<Casebook>(tab.stored(:local, "casebook") else "")
+}
+
+fn take_step(tab: BrowserTab, step: Step) {
+  match step {
+    :old_file => open_file(tab, painted_only_on("2026-02-10"))
+    :same_file => open_file(tab, saved_case(tab))
+    :blank_file => open_file(tab, Casebook("The Inn", inn().building))
+    :paint => tab.click(tile(202))
+    :rename => {
+      choose(tab, "Name and size…")
+      tab.type("Hotel's name", "{saved_case(tab).hotel}!")
+      tab.click("Save")
+    }
+    :earlier_week => tab.click("Earlier week")
+    :undo => tab.press("ctrl+z")
+    :redo => tab.press("ctrl+shift+z")
+  }
+}
+
+// The two lists say, for each step that can be undone or redone, whether it swapped the case.
+test "the night changes just when the whole case does, and its year is never in doubt" {
+  set_time_limit(240s)
+  tonight = date("2027-03-01")
+  tab = open_inn()
+  var shown = date("2027-02-28"), done = List<Bool>(), undone = List<Bool>()
+  var rng = random.new(1)
+  steps = Step.all[..] + [Step.undo, :undo, :redo]
+  for _ in 0..70 {
+    step = steps[rng.below(steps.size)]
+    before = saved_case(tab)
+    take_step(tab, step)
+    var is_swap = step is :old_file | :same_file | :blank_file
+    match step {
+      :earlier_week => shown = shown.plus_days(-7) else panic("not a date")
+      :undo => if done.pop() is some(was_swap) {
+        is_swap = was_swap
+        undone.push(was_swap)
+      }
+      :redo => if undone.pop() is some(was_swap) {
+        is_swap = was_swap
+        done.push(was_swap)
+      }
+      else => if saved_case(tab) != before {
+        done.push(is_swap)
+        undone.clear()
+      }
+    }
+
+    if is_swap { shown = saved_case(tab).last_painted_night() else tonight }
+    month = "JanFebMarAprMayJunJulAugSepOctNovDec"[3 * (shown.month - 1)..3 * shown.month]
+    year: Text = if shown.year == 2027 { "" } else { ", {shown.year}" }
+    expect heading(tab).cut_text(", ").1 == "{month} {shown.day}{year}"
+    expect tab.is_visible("Back to tonight") == (shown < date("2027-02-23"))
+  }
 }
