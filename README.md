@@ -20,7 +20,9 @@ It opens on an example. **Start your own** gives you a blank hotel.
 
 No two sources share a name. One that's saved under another's name, typed or left blank, gets the lowest free number from 2, as in "Elevator 2". Names are compared exactly, after trimming any kind of space. If a file or a saved case has twins, the first keeps its name and the later ones are numbered in order.
 
-If a source is changed or removed while its form is open, by an Undo or in another tab, the form refuses to save or remove it. Undo goes back 100 steps, and is emptied by a reload or by a change in another tab.
+If a source is changed or removed while its form is open, by an Undo or in another tab, the form refuses to save or remove it. Undo goes back 100 steps, and is emptied by a reload or by a change in another tab. An Undo or a Redo that swaps the whole case shows that case's last painted night, or tonight if it has none. Any other leaves the night alone.
+
+A date that shows its month also shows its year, unless that's tonight's. **Back to tonight** appears whenever tonight isn't in the week on show.
 
 A browser holds about 65,000 marks. If it's full, the page keeps a warning in view, and the case can still be saved to a file. A stroke takes about 0.2 s with 300 rooms painted for two weeks and 12 sources, and about 4 s with the largest hotel painted for a month and 30 sources.
 
@@ -34,7 +36,7 @@ The brief doesn't settle these, so this is what the page does for now.
 - **Which rooms are free tonight?** The page has no bookings. It only takes a room to be occupied if it's painted quiet or disturbed tonight.
 - **Does a complaint expire?** No. It keeps its room from light sleepers until it's erased.
 - **Should a resize warn that it moves sources?** It warns only of the marks that it erases. A source whose floor or bay has gone moves to the nearest one, and stays there if the hotel grows again.
-- **When does a night end?** Six hours after midnight. It has its evening's date, which is shown without a year.
+- **When does a night end?** Six hours after midnight. It has its evening's date.
 
 ## The model
 
@@ -83,7 +85,7 @@ The suggested loudness and the search for an unmarked source have the ranking's 
 ## How the rest is tested
 
 - Sound is compared with a slow step-by-step spread, and with floating-point decibels.
-- All that the page draws and does is only tested. Page tests read back the ranking, the lists and the drawing for a small case that was worked out separately (`steps.tests`). They also cover interrupted strokes, undo, two tabs at once, forms that outlast what they were opened on, full storage, files, extreme ids and dates, a phone's screen and the largest hotel.
+- All that the page draws and does is only tested. Page tests read back the ranking, the lists and the drawing for a small case that was worked out separately (`steps.tests`). The night on show is compared with a model, through random swaps, edits and undos. The tests also cover interrupted strokes, undo, two tabs at once, forms that outlast what they were opened on, full storage, files, extreme ids and dates, a phone's screen and the largest hotel.
 
 ## The code
 

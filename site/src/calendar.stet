@@ -19,12 +19,15 @@ fn opening_night() -> Date { store.book.last_painted_night() else clock.tonight 
 
 pub fn show(date: Date) { @night = date }
 
+pub fn show_opening_night() { @night = opening_night() }
+
 pub fn step(days: Int) {
   @night = min(@night.plus_days(days) else return, @latest_night)
 }
 
 pub fn name(date: Date) -> Text {
-  "{locale.date(date, :short_weekday)}, {locale.date(date, :month_and_day)}"
+  day = locale.date(date, if date.year == clock.tonight.year { :month_and_day } else { :medium })
+  "{locale.date(date, :short_weekday)}, {day}"
 }
 
 pub fn short_name(date: Date) -> Text {

@@ -118,3 +118,14 @@ test "the night changes just when the whole case does, and its year is never in 
     expect tab.is_visible("Back to tonight") == (shown < date("2027-02-23"))
   }
 }
+
+test "opening the case that's already open doesn't turn the step before it into a swap" {
+  tab = open_inn()
+  tab.click("Sat, Feb 27: 1 disturbed")
+  tab.click(tile(202))
+  open_file(tab, saved_case(tab))
+  tab.click("Fri, Feb 26: not painted")
+  tab.click("Undo")
+  expect saved_case(tab) == inn()
+  expect heading(tab) == "The Inn on the night of Fri, Feb 26"
+}

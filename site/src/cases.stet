@@ -14,8 +14,17 @@ import ./store
 pub fn switch_to(other: Casebook) {
   drafting.close()
   inquiry.follow_leader()
-  store.change(book => book = other)
-  calendar.show(other.last_painted_night() else clock.tonight)
+  store.swap_case(other)
+  calendar.show_opening_night()
+}
+
+// The night that suited one case may be years from the nights of another.
+pub fn undo() {
+  if store.undo_change() { calendar.show_opening_night() }
+}
+
+pub fn redo() {
+  if store.redo_change() { calendar.show_opening_night() }
 }
 
 fn switch_if_confirmed(other: Casebook) {

@@ -1,9 +1,9 @@
 // The page's keyboard shortcuts.
 import widgets/shortcuts { Command }
 import ./calendar
+import ./cases
 import ./drafting
 import ./painting { Brush }
-import ./store
 
 pub type Action = pick(Brush) | step(days: Int) | undo | redo | cancel
 
@@ -26,8 +26,8 @@ pub fn press(event: KeyEvent) {
   match action {
     :pick(brush) => painting.pick(brush)
     :step(days) => calendar.step(days)
-    :undo => store.undo_change()
-    :redo => store.redo_change()
+    :undo => cases.undo()
+    :redo => cases.redo()
     :cancel => {
       painting.cancel()
       drafting.close()

@@ -5,9 +5,13 @@ import ./casebook { Casebook }
 import ./clock
 import ./example { example_case }
 
+// Two versions have different numbers if the whole case was swapped between them.
+data Version { book: Casebook, case_number: Int }
+
 // The example's dates stay put, even if the page is left open until another night.
 var opening_night = clock.tonight
-var history = undo.History<Casebook>.new(100)
+var history = undo.History<Version>.new(100)
+var case_number = 0
 
 // After another tab has saved, an Undo here would erase its work.
 live slot = storage.slot(
@@ -26,19 +30,37 @@ pub live can_redo = @history.can_redo()
 // Saves a change, as one step to undo.
 pub fn change<E>(make_change: pure fn(edit Casebook) fails E) fails E {
   @slot.read_again()
-  before = copy @book
+  before = current_version()
   @slot.change(make_change)
-  if @book != before { @history.record(before) }
+  if @book != before.book { @history.record(before) }
 }
 
-pub fn undo_change() {
+pub fn swap_case(other: Casebook) {
   @slot.read_again()
-  var restored = copy @book
-  if @history.undo(edit restored) { @slot.set(restored) }
+  is_different = other != @book
+  change(book => book = other)
+  if is_different { @case_number += 1 }
 }
 
-pub fn redo_change() {
+// Returns whether that swapped the whole case.
+pub fn undo_change() -> Bool {
   @slot.read_again()
-  var restored = copy @book
-  if @history.redo(edit restored) { @slot.set(restored) }
+  var version = current_version()
+  if @history.undo(edit version) { restore(version) } else { false }
+}
+
+// Returns whether that swapped the whole case.
+pub fn redo_change() -> Bool {
+  @slot.read_again()
+  var version = current_version()
+  if @history.redo(edit version) { restore(version) } else { false }
+}
+
+fn current_version() -> Version { Version { book: @book, case_number: @case_number } }
+
+fn restore(version: Version) -> Bool {
+  is_swap = version.case_number != @case_number
+  @case_number = version.case_number
+  @slot.set(version.book)
+  is_swap
 }

@@ -1,6 +1,8 @@
-// The brushes, and the buttons that take paint back.
+// The brushes, the way back to tonight, and the buttons that take paint back.
 import icons { Icon }
 import ./calendar
+import ./cases
+import ./clock
 import ./drafting
 import ./painting { Brush }
 import ./store
@@ -15,6 +17,9 @@ pub view Toolbar() {
         for brush in Brush.all { <BrushButton brush={brush}/> }
       </div>
     }
+    if not calendar.week.has(clock.tonight) {
+      <button class="small" on.click={calendar.show(clock.tonight)}>"Back to tonight"</button>
+    }
     <button
       class="ghost small"
       disabled={not store.book.is_painted(calendar.night)}
@@ -27,7 +32,7 @@ pub view Toolbar() {
       aria-label="Undo"
       data-tip="Undo"
       disabled={not store.can_undo}
-      on.click={store.undo_change()}
+      on.click={cases.undo()}
     >
       <Icon name={icons.undo_2}/>
     </button>
@@ -36,7 +41,7 @@ pub view Toolbar() {
       aria-label="Redo"
       data-tip="Redo"
       disabled={not store.can_redo}
-      on.click={store.redo_change()}
+      on.click={cases.redo()}
     >
       <Icon name={icons.redo_2}/>
     </button>
