@@ -150,3 +150,23 @@ test "a file or a saved case with twins opens, and only the later twin is rename
       .replace(`"Bar"`, `"Elevator 3"`)
       .replace(`"Fan"`, `"Elevator 2"`)
 }
+
+test "resizing names the sources that it would move, even if it erases no mark" {
+  tab = open_inn()
+  choose(tab, "Name and size…")
+  tab.type("Rooms on each side", "3")
+  expect tab.texts(css("dialog .alert")) == [
+    "This erases 5 marks from rooms that would be gone.",
+    "This moves Bar and Fan. Growing the hotel again won't put them back.",
+  ]
+
+  tab.type("Rooms on each side", "6")
+  tab.type("Guest floors", "1")
+  expect tab.texts(css("dialog .alert")) == ["This erases 3 marks from rooms that would be gone."]
+  tab.click("Cancel")
+  tab.click("Clear night")
+  choose(tab, "Name and size…")
+  tab.type("Rooms on each side", "5")
+  expect tab.texts(css("dialog .alert"))
+    == ["This moves Bar. Growing the hotel again won't put it back."]
+}
