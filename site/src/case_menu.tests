@@ -1,6 +1,9 @@
 import json
 import test_tabs { css, open_blank_tab, open_tab }
-import ./steps { choose, inn, open_inn, rooms_marked, tile }
+import ./building { Building, Spot }
+import ./casebook { Casebook }
+import ./source { Kind, Source }
+import ./steps { choose, inn, open_case, open_inn, rooms_marked, tile }
 
 with test_tabs
 
@@ -169,4 +172,38 @@ test "resizing names the sources that it would move, even if it erases no mark" 
   tab.type("Rooms on each side", "5")
   expect tab.texts(css("dialog .alert"))
     == ["This moves Bar. Growing the hotel again won't put it back."]
+}
+
+// Where the page says that each source is: its level's name, or "Every level", and its bay.
+fn places(book: Casebook) -> List<(Text, Int)> {
+  book.sources.map(source => (source.whereabouts(book.building), source.spot.bay))
+}
+
+test "for every new size, the dialog names just the sources that end up somewhere else" {
+  set_time_limit(120s)
+  var book = Casebook("The Inn", Building { floors: 2, bays: 2 })
+  for kind in [Kind.fan, :elevator, :pipe] {
+    for level in -1..=3 {
+      for bay in 1..=2 {
+        (name, spot) = ("({kind.name} {level} {bay})", Spot { level, bay, row: :corridor })
+        book.put_source(Source { id: book.unused_id(), name, kind, spot, loudness: 40 })
+      }
+    }
+  }
+
+  tab = open_case(book)
+  for floors in 1..=3 {
+    for bays in 1..=3 {
+      tab.store(:local, "casebook", json.encode(book))
+      choose(tab, "Name and size…")
+      tab.type("Guest floors", "{floors}")
+      tab.type("Rooms on each side", "{bays}")
+      warning = tab.texts(css("dialog"))[0]
+      tab.click("Save")
+      after = places(json.decode<Casebook>(tab.stored(:local, "casebook") else ""))
+      for at, before in places(book) {
+        expect warning.contains(book.sources[at].name) == (after[at] != before)
+      }
+    }
+  }
 }
