@@ -22,6 +22,8 @@ No two sources share a name. One that's saved under another's name, typed or lef
 
 If a source is changed or removed while its form is open, by an Undo or in another tab, the form refuses to save or remove it. Undo goes back 100 steps, and is emptied by a reload or by a change in another tab. An Undo or a Redo that swaps the whole case shows that case's last painted night, or tonight if it has none. Any other leaves the night alone.
 
+A resize erases the marks of rooms that have gone. A source whose floor or bay has gone moves to the nearest one, and stays there if the hotel grows again. Before you save, the dialog counts those marks and names those sources. It doesn't name one that only follows the roof, or an elevator or a pipe riser that stays in line with the same rooms.
+
 A date that shows its month also shows its year, unless that's tonight's. **Back to tonight** appears whenever tonight isn't in the week on show.
 
 A browser holds about 65,000 marks. If it's full, the page keeps a warning in view, and the case can still be saved to a file. A stroke takes about 0.2 s with 300 rooms painted for two weeks and 12 sources, and about 4 s with the largest hotel painted for a month and 30 sources.
@@ -35,7 +37,6 @@ The brief doesn't settle these, so this is what the page does for now.
 - **Is a source on or off when nobody has said?** It's on. That's the safe choice for tonight's advice, but a forgotten night off can give a source credit or blame that it hasn't earned.
 - **Which rooms are free tonight?** The page has no bookings. It only takes a room to be occupied if it's painted quiet or disturbed tonight.
 - **Does a complaint expire?** No. It keeps its room from light sleepers until it's erased.
-- **Should a resize warn that it moves sources?** It warns only of the marks that it erases. A source whose floor or bay has gone moves to the nearest one, and stays there if the hotel grows again.
 - **When does a night end?** Six hours after midnight. It has its evening's date.
 
 ## The model
@@ -71,7 +72,7 @@ The suggested loudness and the search for an unmarked source have the ranking's 
 | Suggested loudness | No loudness fits better, and no softer one fits as well. | |
 | Unmarked source | It goes by the complaints and quiet rooms that are out of the candidate's earshot. No spot in the building fits those better, at any loudness. There's a guess just when a complaint is unexplained. | That the softest of several equally good spots is taken. |
 | Light sleepers | A room in the building is offered, once, just when it's under the waking level with all of tonight's sources running, has never had a complaint, isn't painted as occupied tonight, and isn't beside a complaint that the given suspects leave unexplained. If they fit under 50%, or no room is confirmed quiet, that's every complaint. Beside means next door, across the corridor, above or below. Most quiet nights come first, and then the lower level. | That the page gives the best explanation as the suspects, the panel's note when it's in doubt, and the last tie, by distance. |
-| Changes | Painting, clearing a night and ticking a source's night do that, and leave every other night, room and source alone. Saving or removing a source leaves the marks and the other sources alone, and one is refused only outside the building or past the 30th. Resizing keeps just the marks of the rooms that remain, and changes nothing about a source but its spot. A source on the roof stays on the roof, and otherwise moves only if its floor or bay has gone, to the nearest one. | |
+| Changes | Painting, clearing a night and ticking a source's night do that, and leave every other night, room and source alone. Saving or removing a source leaves the marks and the other sources alone, and one is refused only outside the building or past the 30th. Resizing keeps just the marks of the rooms that remain, and changes nothing about a source but its spot. A source on the roof stays on the roof, and otherwise moves only if its floor or bay has gone, to the nearest one. It counts as moved just when its bay changes, or its floor does and it's neither on the roof nor a shaft. Any other sounds just as it did if the old size is put back. | That the dialog names the sources that count as moved. |
 | A source's form | Whatever has happened to the case since it opened, Save and Remove touch no mark, and no source but one with the id, name, kind, spot and loudness that the form opened on, allowing for a resize. Save keeps that source's nights off, and stores the form's kind, loudness and spot, which moves with a resize. A source saved under its own name keeps it. Save is refused just when that source isn't there, or for a 31st. | That a name is trimmed, that a blank one is the kind's, and that the buttons go through these rules. |
 | Names | A source that's saved keeps the name that it asks for unless another has it, and otherwise gets the lowest free number. Opening a case changes nothing about its sources but the names of later twins, and a case that the page saved opens unchanged. | Which numbers a file's twins get, and the JSON text itself. |
 | A case | No mark or source lies outside the building, and no two sources share an id or a name. An unused id is always found, without a panic. | That a removed source's id isn't given out again. It can be after an Undo, in another case, or if a file has used up the ids, which is why a form and a pick compare more than the id. |

@@ -1,4 +1,5 @@
 // The dialog that starts a new hotel, or renames and resizes this one.
+import locale
 import widgets/dialog
 import ./building { Bay, Building, Floor }
 import ./casebook { Casebook }
@@ -65,6 +66,13 @@ view Warning(purpose: Purpose, planned: Building?) {
     if lost > 0 {
       <p class="alert warning">
         "This erases {lost.with_noun("mark", "marks")} from rooms that would be gone."
+      </p>
+    }
+    moved = store.book.sources.filter(source => source.is_displaced(store.book.building, building))
+    if not moved.is_empty() {
+      <p class="alert warning">
+        "This moves {locale.list(moved.map(source => source.name))}. "
+        "Growing the hotel again won't put {if moved.size == 1 { "it" } else { "them" }} back."
       </p>
     }
   }

@@ -45,6 +45,22 @@ pub fn Source.whereabouts(self, building: Building) -> Text {
   if @kind.is_shaft { "Every level" } else { building.level_name(@spot.level) }
 }
 
+// Whether a resize moves it. Following the roof doesn't count, and nor does a shaft's level.
+pub fn Source.is_displaced(self, from: Building, to: Building) -> Bool {
+  spec after = @spot.moved(from, to)
+  spec has_own_floor = @kind is not :elevator | :pipe and @spot.level != from.floors + 1
+  claim result == (after.bay != @spot.bay or (has_own_floor and after.level != @spot.level))
+
+  // If it isn't displaced, going back to the old size leaves it sounding just as it did.
+  spec back = Source { ..self, spot: after.moved(to, from) }
+  claim if from.has(@spot) and not result {
+    every spot: Spot { back.decibels_at(spot) == @decibels_at(spot) }
+  }
+
+  @spot.bay > to.bays
+    or (not @kind.is_shaft and @spot.level != from.roof() and @spot.level > to.floors)
+}
+
 // Where its sound starts from, on the way to `target`.
 fn Source.origin(self, target: Spot) -> Spot {
   if @kind.is_shaft { Spot { ..@spot, level: target.level } } else { @spot }
