@@ -1,5 +1,5 @@
 import json
-import test_tabs { css, open_blank_tab, open_tab }
+import test_tabs { BrowserTab, css, open_blank_tab, open_tab, role }
 import ./building { Building, Spot }
 import ./casebook { Casebook }
 import ./source { Kind, Source }
@@ -206,4 +206,30 @@ test "for every new size, the dialog names just the sources that end up somewher
       }
     }
   }
+}
+
+// What "Save the unreadable case" downloads.
+fn rescued(tab: BrowserTab) -> List<Text> {
+  before = tab.downloads().size
+  choose(tab, "Save the unreadable case")
+  tab.downloads()[before..].map(file => file.body.utf8() else panic("not text"))
+}
+
+test "an unreadable case can be downloaded at once, and after painting and a reload" {
+  tab = open_blank_tab()
+  tab.store(:local, "casebook", "not a case")
+  tab.visit("/")
+  expect rescued(tab) == ["not a case"]
+  expect tab.has_text(css(".page > .alert"), "choose “Save the unreadable case” in the Hotel menu")
+  tab.click(tile(502))
+  expect rescued(tab) == ["not a case"]
+  tab.reload()
+  expect rescued(tab) == ["not a case"]
+}
+
+test "the menu offers no unreadable case in a browser that has never had one" {
+  tab = if each(true, false) { open_inn() } else { open_tab("/") }
+  tab.click(tile(202))
+  tab.click(role(:button, "Hotel"))
+  expect tab.texts(css("[role=menuitem]")) == ["Name and size…", "New hotel…", "Open the example"]
 }
