@@ -233,3 +233,42 @@ test "the menu offers no unreadable case in a browser that has never had one" {
   tab.click(role(:button, "Hotel"))
   expect tab.texts(css("[role=menuitem]")) == ["Name and size…", "New hotel…", "Open the example"]
 }
+
+test "every unreadable case stays in reach, letter for letter, whatever saves over it" {
+  set_time_limit(120s)
+  whole = json.encode(inn())
+  damaged: List<Text> = [
+    whole[..200],
+    "",
+    "\u{feff} Hôtel 🛎\r\n\u{0}\n",
+    whole.replace(`"floors":2`, `"floors":1`),
+  ]
+  tab = open_inn()
+  office = open_tab("/")
+  for at, text in damaged {
+    tab.store(:local, "casebook", text)
+    expected = damaged[..=at].sorted()
+    expect rescued(tab).sorted() == expected
+    tab.set_storage_full(true)
+    tab.click(tile(502))
+    expect rescued(tab).sorted() == expected
+    tab.set_storage_full(false)
+    match at {
+      0 => office.click(tile(504))
+      1 => tab.click(tile(504))
+      2 => tab.click("Undo")
+      else => {
+        choose(tab, "New hotel…")
+        tab.click("Start")
+      }
+    }
+
+    expect tab.stored(:local, "casebook") != text
+    expect rescued(tab).sorted() == expected
+  }
+
+  // The same damage again is still one case.
+  tab.store(:local, "casebook", damaged[0])
+  tab.reload()
+  expect rescued(tab).sorted() == damaged.sorted()
+}
