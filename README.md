@@ -28,6 +28,8 @@ A date that shows its month also shows its year, unless that's tonight's. **Back
 
 A browser holds about 65,000 marks. If it's full, the page keeps a warning in view, and the case can still be saved to a file. A stroke takes about 0.2 s with 300 rooms painted for two weeks and 12 sources, and about 4 s with the largest hotel painted for a month and 30 sources.
 
+If the saved case can't be read, the page opens on the example, and the browser keeps that case's text. For as long as it does, **Save the unreadable case**, in the Hotel menu, downloads that text exactly. If this has happened more than once, it downloads a file for each, though the browser may ask first, and Chromium stops at ten.
+
 **How it works**, on the page, lists the keyboard shortcuts.
 
 ## Open questions
@@ -86,7 +88,7 @@ The suggested loudness and the search for an unmarked source have the ranking's 
 ## How the rest is tested
 
 - Sound is compared with a slow step-by-step spread, and with floating-point decibels.
-- All that the page draws and does is only tested. Page tests read back the ranking, the lists and the drawing for a small case that was worked out separately (`steps.tests`). The night on show is compared with a model, through random swaps, edits and undos. The tests also cover interrupted strokes, undo, two tabs at once, forms that outlast what they were opened on, full storage, files, extreme ids and dates, a phone's screen and the largest hotel.
+- All that the page draws and does is only tested. Page tests read back the ranking, the lists and the drawing for a small case that was worked out separately (`steps.tests`). The night on show is compared with a model, through random swaps, edits and undos. The tests also cover interrupted strokes, undo, two tabs at once, forms that outlast what they were opened on, full storage, files, unreadable cases, extreme ids and dates, a phone's screen and the largest hotel.
 
 ## The code
 

@@ -28,7 +28,8 @@ view Page() {
     </header>
     if store.is_unreadable {
       <p class="alert warning">
-        "The case that was saved here couldn't be read, so this is the example."
+        "The case that was saved here couldn't be read, so this is the example. "
+        "To get your case out for repair, choose “Save the unreadable case” in the Hotel menu."
       </p>
     }
     if store.is_unsaved {

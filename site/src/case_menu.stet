@@ -17,6 +17,7 @@ pub view CaseMenu() {
     <MenuItem on.click={@form = :resize}>"Name and size…"</MenuItem>
     <MenuItem on.click={@form = :start}>"New hotel…"</MenuItem>
     <MenuItem on.click={cases.open_example()}>"Open the example"</MenuItem>
+    <UnreadableItem/>
   </Menu>
   <button class="ghost" aria-label="Save a file" on.click={cases.download()}>
     <Icon name={icons.download}/><span class="wide-only">"Save a file"</span>
@@ -39,5 +40,14 @@ pub view CaseMenu() {
       on.close={@form = none}
     />
     none => {}
+  }
+}
+
+// A menu draws its items afresh each time that it opens, so this looks in the storage then.
+view UnreadableItem() {
+  var is_kept = not store.unreadable_texts().is_empty()
+
+  if @is_kept {
+    <MenuItem on.click={cases.download_unreadable()}>"Save the unreadable case"</MenuItem>
   }
 }

@@ -1,5 +1,5 @@
 import json
-import test_tabs { BrowserTab, css, open_blank_tab, open_tab, role }
+import test_tabs { BrowserTab, css, open_blank_tab, open_tab, role, wait }
 import ./building { Building, Spot }
 import ./casebook { Casebook }
 import ./source { Kind, Source }
@@ -210,6 +210,7 @@ test "for every new size, the dialog names just the sources that end up somewher
 
 // What "Save the unreadable case" downloads.
 fn rescued(tab: BrowserTab) -> List<Text> {
+  wait(2s)  // Chromium drops all but ten downloads in a second.
   before = tab.downloads().size
   choose(tab, "Save the unreadable case")
   tab.downloads()[before..].map(file => file.body.utf8() else panic("not text"))
@@ -250,17 +251,19 @@ test "every unreadable case stays in reach, letter for letter, whatever saves ov
     expected = damaged[..=at].sorted()
     expect rescued(tab).sorted() == expected
     tab.set_storage_full(true)
-    tab.click(tile(502))
+    tab.click(tile(202 + 2 * at))
     expect rescued(tab).sorted() == expected
     tab.set_storage_full(false)
+
+    // The office goes last, since it leaves the first tab with changes that it couldn't save.
     match at {
-      0 => office.click(tile(504))
-      1 => tab.click(tile(504))
-      2 => tab.click("Undo")
-      else => {
+      0 => tab.click(tile(201))
+      1 => tab.click("Undo")
+      2 => {
         choose(tab, "New hotel…")
         tab.click("Start")
       }
+      else => office.click(tile(203))
     }
 
     expect tab.stored(:local, "casebook") != text

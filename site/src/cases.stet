@@ -58,3 +58,9 @@ pub action open_file(file: File) {
 pub fn download() {
   Files.download(File([json.encode(store.book)], "hotel-noise-{clock.tonight}.json"))
 }
+
+pub fn download_unreadable() {
+  for at, text in store.unreadable_texts() {
+    Files.download(File([text], "hotel-noise-unreadable-{at + 1}.json"))
+  }
+}

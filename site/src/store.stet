@@ -1,9 +1,12 @@
 // The casebook, as it's saved in the browser, and its history of changes.
+import json
 import storage
 import extra/undo
 import ./casebook { Casebook }
 import ./clock
 import ./example { example_case }
+
+const storage_key = "casebook"
 
 // Two versions have different numbers if the whole case was swapped between them.
 data Version { book: Casebook, case_number: Int }
@@ -15,7 +18,7 @@ var case_number = 0
 
 // After another tab has saved, an Undo here would erase its work.
 live slot = storage.slot(
-  "casebook",
+  storage_key,
   example_case(@opening_night),
   shows_notice: false,
   on.outside_change: @history.clear(),
@@ -26,6 +29,20 @@ pub live is_unreadable = @slot.is_unreadable
 pub live is_unsaved = @slot.has_failed
 pub live can_undo = @history.can_undo()
 pub live can_redo = @history.can_redo()
+
+// The text of each case that the browser keeps but the page couldn't read. Before the slot saves
+// over one, it copies that to "casebook.unread", or if that's taken to "casebook.unread.2", and so on.
+pub fn unreadable_texts() -> List<Text> {
+  keys = Storage.keys(:local).filter(key => key.starts_with("{storage_key}.unread"))
+  var texts = Set.of(keys.filter_map(key => Storage.get(:local, key)))
+
+  // `is_unreadable` won't do here, since it can be out of date after a save has failed.
+  if Storage.get(:local, storage_key) is some(text) and json.try_decode<Casebook>(text) is none {
+    texts.add(text)
+  }
+
+  texts.keys()
+}
 
 // Saves a change, as one step to undo.
 pub fn change<E>(make_change: pure fn(edit Casebook) fails E) fails E {
