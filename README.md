@@ -26,20 +26,19 @@ A resize erases the marks of rooms that have gone. A source whose floor or bay h
 
 A date that shows its month also shows its year, unless that's tonight's. **Back to tonight** appears whenever tonight isn't in the week on show.
 
-A browser holds about 65,000 marks. If it's full, the page keeps a warning in view, and the case can still be saved to a file. A stroke takes about 0.2 s with 300 rooms painted for two weeks and 12 sources, and about 4 s with the largest hotel painted for a month and 30 sources.
-
 If the saved case can't be read, the page opens on the example, and the browser keeps that case's text. For as long as it does, **Save the unreadable case**, in the Hotel menu, downloads that text exactly. If this has happened more than once, it downloads a file for each, though the browser may ask first, and Chromium stops at ten.
 
 **How it works**, on the page, lists the keyboard shortcuts.
 
-## Open questions
+## Rules and limits
 
-The brief doesn't settle these, so this is what the page does for now.
-
-- **Is a source on or off when nobody has said?** It's on. That's the safe choice for tonight's advice, but a forgotten night off can give a source credit or blame that it hasn't earned.
-- **Which rooms are free tonight?** The page has no bookings. It only takes a room to be occupied if it's painted quiet or disturbed tonight.
-- **Does a complaint expire?** No. It keeps its room from light sleepers until it's erased.
-- **When does a night end?** Six hours after midnight. It has its evening's date.
+- **A source is on unless it's unticked.** That's the safe choice for tonight's advice, but a forgotten night off can give a source credit or blame that it hasn't earned.
+- **There are no bookings, so an unpainted room counts as free tonight.** A room is only taken to be occupied if it's painted quiet or disturbed tonight.
+- **A complaint never expires.** It keeps its room from light sleepers until it's erased.
+- **A night ends six hours after midnight.** It has its evening's date.
+- **A reload loses a half-filled form,** and a killed browser may lose its last minute of saves.
+- **A browser holds about 65,000 marks.** If it's full, the page keeps a warning in view, and the case can still be saved to a file.
+- **A stroke takes about 0.2 s** with 300 rooms painted for two weeks and 12 sources, and about 4 s with the largest hotel painted for a month and 30 sources. That's fast enough.
 
 ## The model
 
