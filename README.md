@@ -75,7 +75,7 @@ The suggested loudness and the search for an unmarked source have the ranking's 
 | Light sleepers | A room in the building is offered, once, just when it's under the waking level with all of tonight's sources running, has never had a complaint, isn't painted as occupied tonight, and isn't beside a complaint that the given suspects leave unexplained. If they fit under 50%, or no room is confirmed quiet, that's every complaint. Beside means next door, across the corridor, above or below. Most quiet nights come first, and then the lower level. | That the page gives the best explanation as the suspects, the panel's note when it's in doubt, and the last tie, by distance. |
 | Changes | Painting, clearing a night and ticking a source's night do that, and leave every other night, room and source alone. Saving or removing a source leaves the marks and the other sources alone, and one is refused only outside the building or past the 30th. Resizing keeps just the marks of the rooms that remain, and changes nothing about a source but its spot. A source on the roof stays on the roof, and otherwise moves only if its floor or bay has gone, to the nearest one. It counts as moved just when its bay changes, or its floor does and it's neither on the roof nor a shaft. Any other sounds just as it did if the old size is put back. | That the dialog names the sources that count as moved. |
 | A source's form | Whatever has happened to the case since it opened, Save and Remove touch no mark, and no source but one with the id, name, kind, spot and loudness that the form opened on, allowing for a resize. Save keeps that source's nights off, and stores the form's kind, loudness and spot, which moves with a resize. A source saved under its own name keeps it. Save is refused just when that source isn't there, or for a 31st. | That a name is trimmed, that a blank one is the kind's, and that the buttons go through these rules. |
-| Names | A source that's saved keeps the name that it asks for unless another has it, and otherwise gets the lowest free number. Opening a case changes nothing about its sources but the names of later twins, and a case that the page saved opens unchanged. | Which numbers a file's twins get, and the JSON text itself. |
+| Names | A source that's saved keeps the name that it asks for unless another has it, and otherwise gets the lowest free number. Numbering a file's twins changes only the later ones' names, and a case that has none is read back unchanged. | How names are compared and numbers written, which numbers a file's twins get, and the JSON text itself. |
 | A case | No mark or source lies outside the building, and no two sources share an id or a name. An unused id is always found, without a panic. | That a removed source's id isn't given out again. It can be after an Undo, in another case, or if a file has used up the ids, which is why a form and a pick compare more than the id. |
 
 ## What's checked as it runs
