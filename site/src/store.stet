@@ -31,7 +31,7 @@ pub live can_undo = @history.can_undo()
 pub live can_redo = @history.can_redo()
 
 // The text of each case that the browser keeps but the page couldn't read. Before the slot saves
-// over one, it copies that to "casebook.unread", or if that's taken to "casebook.unread.2", and so on.
+// over one, it copies that to "casebook.unread", the next to "casebook.unread.2", and so on.
 pub fn unreadable_texts() -> List<Text> {
   keys = Storage.keys(:local).filter(key => key.starts_with("{storage_key}.unread"))
   var texts = Set.of(keys.filter_map(key => Storage.get(:local, key)))
