@@ -14,9 +14,13 @@ It's written in Stet, whose pages are experimental, and it has only been tried i
 It opens on an example. **Start your own** gives you a blank hotel.
 
 1. Pick a night, and click or drag over rooms to paint them **disturbed**, confirmed **quiet** or **empty**.
-2. **Add a source** for each elevator, pump or bar, click where it stands, and untick the nights when it was off.
+2. **Add a source** for each elevator, pump or bar, click where it stands, and untick the nights when it was off. Leave **Not measured** ticked unless you know its decibels, and the page works them out.
 3. Read the ranking. Pick any row to see its sound in the building, and the complaints that it leaves unexplained. **Where else could it come from?** searches the hotel for a source that nobody has marked.
 4. Give light sleepers the rooms on the key tags.
+
+Every new source starts as not measured. Those in the example, and in files and saved cases from before there was a tick, are measured. While any is measured, the ranking offers **Treat all as unmeasured**, which is one step to undo.
+
+Each row of the ranking gives its unmeasured sources' fitted loudnesses, and the verdict adds how far each is from its setting. The drawing, the readout, the loose ends and the search go by those of the candidate on show. The list of sources, and a form's preview and suggestion, go by the settings, which fitting never changes.
 
 No two sources share a name. One that's saved under another's name, typed or left blank, gets the lowest free number from 2, as in "Elevator 2". Names are compared exactly, after trimming any kind of space. If a file or a saved case has twins, the first keeps its name and the later ones are numbered in order.
 
@@ -47,9 +51,12 @@ Its figures are plausible round numbers, and weren't measured in a building. Tak
 - Each level has one corridor, with rooms on both sides. A hotel can have up to 30 guest floors of 40 rooms, and 30 sources.
 - Sound takes its easiest route. It loses 8 dB at a floor, 7 at a wall, 5 at a door, and 4 along each room's width of corridor. An elevator or a pipe riser is as loud on every level.
 - The power of several sources adds up. 30 dB disturbs a guest, and 25 dB wakes a light sleeper.
-- Fit is `explained / (complaints + false alarms)`, rounded down, but at least 1% if anything is explained. A false alarm is a confirmed quiet room that the candidate would have disturbed. A tie goes to a single source, then to whichever explains more, and then to whichever has fewer false alarms.
+- Fit is `explained / (complaints + false alarms)`, rounded down, but at least 1% if anything is explained. A false alarm is a confirmed quiet room that the candidate would have disturbed. A tie goes to a single source, then to whichever explains more, then to whichever has fewer false alarms, and then to the least total change from the settings.
+- Each candidate is ranked at the loudnesses that fit it best. An unmeasured source may be any whole number of decibels from 10 under its setting to 20 over, within 30 to 90, and is the same on every night. A pair is fitted together, so a source may have a different loudness in each row. Among equal fits, in whole percents, the least total change wins, then the softer for the source that's listed first, and then for the other.
+- A pair makes the shortlist if it fits better than both of its sources do alone. If one of them is unmeasured, it has to fit at least 10 points better than the best single source in the hotel, unless no single source explains anything. The best explanation is the shortlist's top row. If you pick a pair that fits better, the verdict says why it was passed over.
 - Rooms for light sleepers are ordered by confirmed quiet nights, then by tonight's level, and then by distance from an unexplained complaint.
-- That advice relies on the best explanation only if it fits 50% or more, and some room is confirmed quiet, on any night. Otherwise the panel says why not, and the advice counts every complaint as unexplained.
+- In that advice, each source of the best explanation counts at the louder of its setting and its fitted loudness, even if the explanation is in doubt. Every other source counts at its setting, whichever row is picked.
+- The advice relies on the best explanation, at its fitted loudnesses, only if it fits 50% or more, and some room is confirmed quiet, on any night. Otherwise the panel says why not, and the advice counts every complaint as unexplained.
 
 ## What's proved
 
