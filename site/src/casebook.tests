@@ -43,10 +43,10 @@ test "a casebook reads back, unless it has a mark outside its building" {
   expect json.try_decode<Casebook>(text.replace(`"floor":3`, `"floor":4`)) is none
 }
 
-test "a case is read and written just as the first release saved it" {
+test "a case that the first release saved is read as measured, and written with just that added" {
   text = `{"hotel":"Inn","is_example":false,"building":{"floors":3,"bays":4},"sources":[{"id":307,"name":"Pump 307","kind":"pump","spot":{"level":3,"bay":4,"row":"front"},"loudness":40,"nights_off":["2026-03-02"]}],"marks":[[{"night":"2026-03-01","room":{"floor":1,"bay":1,"is_front":true}},"disturbed"],[{"night":"2026-03-01","room":{"floor":3,"bay":4,"is_front":true}},"disturbed"],[{"night":"2026-03-02","room":{"floor":1,"bay":1,"is_front":true}},"quiet"]],"highest_id":307}`
   expect json.try_decode<Casebook>(text) == inn()
-  expect json.encode(inn()) == text
+  expect json.encode(inn()) == text.replace(`["2026-03-02"]`, `["2026-03-02"],"is_measured":true`)
   expect json.try_decode<Casebook>(`{"hotel":"Inn","building":{"floors":3,"bays":4}}`)
     == Casebook("Inn", inn().building)
 }

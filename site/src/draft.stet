@@ -15,6 +15,7 @@ pub data Draft {
   kind: Kind,
   spot: Spot,
   loudness: Loudness,
+  is_measured: Bool,
   is_guess: Bool = false,
 }
 
@@ -40,6 +41,7 @@ spec fn Draft.was_opened_on(self, source: Source, building: Building) -> Bool {
   @original is some(seen)
     and (source.id, source.name, source.kind) == (seen.id, seen.name, seen.kind)
     and (source.spot, source.loudness) == (seen.spot.moved(@building, building), seen.loudness)
+    and source.is_measured == seen.is_measured
 }
 
 // The original with the nights that it has now, or none if anything else about it has changed. Its
@@ -62,6 +64,7 @@ pub fn Draft.source_in(self, book: Casebook) -> Source {
     spot: @spot.moved(@building, book.building),
     loudness: @loudness,
     nights_off: current?.nights_off else @original?.nights_off else Set(),
+    is_measured: @is_measured,
   }
 }
 
@@ -80,6 +83,7 @@ pub fn Draft.save_in(self, edit book: Casebook) {
   claim if succeeds {
     any it in book.sources {
       (it.kind, it.spot, it.loudness) == (@kind, @spot.moved(@building, building), @loudness)
+        and it.is_measured == @is_measured
     }
   }
 

@@ -25,6 +25,7 @@ pub fn start_new() {
     kind: :pump,
     spot: Spot { level: ground, bay: building.bays.ceil_div(2), row: :front },
     loudness: Kind.pump.usual_loudness,
+    is_measured: false,
   }
 }
 
@@ -36,6 +37,7 @@ pub fn start_at(guess: Guess) {
     kind: :other,
     spot: guess.spot,
     loudness: guess.loudness,
+    is_measured: false,
     is_guess: true,
   }
 }
@@ -48,6 +50,7 @@ pub fn start_from(source: Source) {
     kind: source.kind,
     spot: source.spot,
     loudness: source.loudness,
+    is_measured: source.is_measured,
   }
 }
 

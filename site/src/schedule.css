@@ -3,6 +3,7 @@
 .source:hover strong { text-decoration: underline; }
 .pencil { margin-left: auto; color: var(--muted-foreground); font-size: 0.75rem; }
 .source small { display: block; color: var(--muted-foreground); }
+.source em { display: block; color: var(--muted-foreground); font-size: 0.75rem; }
 
 .schedule :global(:is(th, td):not(:first-child)) { padding-inline: 0.4rem; text-align: center; }
 .schedule :global(td.shown-night) { background: color-mix(in srgb, var(--primary) 10%, transparent); }
@@ -10,7 +11,7 @@
 @media (max-width: 44rem) {
   .source > :global(svg), .pencil { display: none; }
   .source { justify-content: start; font-size: 0.78rem; }
-  .source small { font-size: 0.68rem; }
+  .source :is(small, em) { font-size: 0.68rem; }
   .source strong { text-decoration: underline; }
   .schedule :global(:is(th, td):not(:first-child)) { padding-inline: 2px; font-size: 0.65rem; }
   .schedule :global(th), .schedule :global(th *) { white-space: normal; }

@@ -64,6 +64,7 @@ view Name(source: Source) {
     <span>
       <strong>{source.name}</strong>
       <small>"{source.whereabouts(store.book.building)} · {source.loudness} dB"</small>
+      if not source.is_measured { <em>"Not measured"</em> }
     </span>
     <span class="pencil"><Icon name={icons.pencil}/></span>
   </button>

@@ -29,7 +29,8 @@ pub table Kind | label: Str     | usual_loudness: Loudness | is_shaft: Bool {
   other        | "Other source" | 45                       | false
 }
 
-// A source is active on every night that it hasn't been marked off.
+// A source is active on every night that it hasn't been marked off. If it isn't measured, its
+// loudness is only a guess. Cases that were saved before that could be said have it as measured.
 pub data Source {
   key id: Int,
   name: Text,
@@ -37,6 +38,7 @@ pub data Source {
   spot: Spot,
   loudness: Loudness,
   nights_off: Set<Date> = Set(),
+  is_measured: Bool = true,
 }
 
 pub fn Source.is_active(self, night: Date) -> Bool { not @nights_off.has(night) }

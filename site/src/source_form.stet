@@ -123,6 +123,14 @@ view LoudnessField(draft: Draft) {
       on.input={drafting.change(it => it.loudness = value)}
     />
   </label>
+  <label>
+    <input
+      type="checkbox"
+      checked={not draft.is_measured}
+      on.change={drafting.change(it => it.is_measured = not checked)}
+    />
+    "Not measured"
+  </label>
 }
 
 view Trial() {

@@ -1,7 +1,7 @@
 import test_tabs { css, open_tab }
 import ./fixtures { pump_in }
 import ./source { Source }
-import ./steps { choose, inn, loud_rooms, open_case, open_inn, tile }
+import ./steps { choose, inn, loud_rooms, open_case, open_inn, tile, unmeasured_sources }
 
 with test_tabs
 
@@ -154,4 +154,44 @@ test "a source that's saved under another's name is numbered, and then keeps its
   expect tab.texts(css(".source strong")) == ["Pump", "Bar", "Pump 2", "Elevator", "Elevator 2"]
   tab.click("Singles")
   expect tab.texts(css(".row-link")).sorted() == ["Bar", "Elevator", "Elevator 2", "Pump", "Pump 2"]
+}
+
+test "a new source isn't measured, however it's added, and a reload or a file keeps that" {
+  tab = open_inn()
+  tab.click(each("Add a source", "Where else could it come from?"))
+  expect tab.is_checked("Not measured")
+  tab.type("Name", "Hum")
+  tab.click("Save source")
+  tab.reload()
+  expect tab.count(css(".source")) == 4 and unmeasured_sources(tab) == ["Hum"]
+
+  tab.click("Save a file")
+  home = open_tab("/", browser: "home")
+  expect home.count(css(".source")) == 6 and unmeasured_sources(home).is_empty()
+  home.add_file("inn.json", "application/json", tab.downloads()[0].body)
+  home.type(css("[type=file]"), "inn.json")
+  home.click("Replace")
+  expect home.count(css(".source")) == 4 and unmeasured_sources(home) == ["Hum"]
+}
+
+test "a form opens on its source's tick, and a change to that can be undone" {
+  tab = open_inn()
+  tab.click("Change Bar")
+  expect not tab.is_checked("Not measured")
+  for control in ["Not measured", "Save source", "Change Bar"] { tab.click(control) }
+  expect tab.is_checked("Not measured") and tab.texts(css(".source em")) == ["Not measured"]
+  for control in ["Not measured", "Save source"] { tab.click(control) }
+  expect unmeasured_sources(tab).is_empty()
+  tab.click("Undo")
+  expect unmeasured_sources(tab) == ["Bar"]
+}
+
+test "a form doesn't take back the tick that another tab has given its source" {
+  desk = open_inn()
+  desk.click("Change Pump")
+  office = open_tab("/")
+  for control in ["Change Pump", "Not measured", "Save source"] { office.click(control) }
+  desk.click(each("Save source", "Remove"))
+  expect desk.has_text(css("form .alert"), "changed or removed since you opened it")
+  expect unmeasured_sources(desk) == ["Pump"]
 }

@@ -21,6 +21,10 @@ pub fn rooms_marked(tab: BrowserTab, mark: Mark) -> Text {
 
 pub fn loud_rooms(tab: BrowserTab) -> Text { tab.texts(css(".loud .tag")).sorted().join(" ") }
 
+pub fn unmeasured_sources(tab: BrowserTab) -> List<Text> {
+  tab.texts(css(".source:has(em) strong"))
+}
+
 pub fn february(day: Int) -> Date { Date.of(2027, 2, day) else panic("not a day in February") }
 
 // A case that's small enough to work out by hand. The pump gives 35 dB to 101 and 102, and 31 dB to
