@@ -22,6 +22,8 @@ pub fn pump_in(number: Int, loudness: Loudness, off: [Int] = []) -> Source {
   }
 }
 
+pub fn unmeasured(source: Source) -> Source { Source { ..source, is_measured: false } }
+
 // Each entry has a day in March, a room's number and its mark.
 pub fn painted(entries: [(Int, Int, Mark)]) -> Marks {
   Map.of(entries, ((day, number, mark)) => (stay(day, number), mark))
