@@ -215,6 +215,17 @@ pub fn Casebook.set_active(edit self, id: Int, night: Date, is_active: Bool) {
   if is_active { nights_off.swap_remove(night) } else { nights_off.add(night) }
 }
 
+pub fn Casebook.treat_all_as_unmeasured(edit self) {
+  claim @sources.size == old @sources.size
+  claim every at, before in old @sources {
+    identical(@sources[at], Source { ..before, is_measured: false })
+  }
+
+  claim identical(self, Casebook { ..old self, sources: @sources })
+
+  @sources = @sources.map(source => Source { ..source, is_measured: false })
+}
+
 // The marks of rooms that no longer exist are dropped, and the sources move in with the walls.
 pub fn Casebook.rebuild(edit self, building: Building) {
   claim every stay, mark in old @marks {

@@ -1,16 +1,21 @@
 // Ranks every source and every pair of sources by how well it fits the evidence.
 import ./evidence { Marks, Tally }
+import ./fitting { Fitted, is_best_fit, total_change }
 import ./source { Source }
 
-pub data Candidate { sources: List<Source>, tally: Tally }
+// `as_set` has its sources as the casebook does, and `sources` has them at their fitted loudnesses,
+// which are `change` decibels from the settings in all.
+pub data Candidate { as_set: List<Source>, sources: List<Source>, change: Int, tally: Tally }
 
 pub fn Candidate.ids(self) -> List<Int> { @sources.map(source => source.id) }
 
 pub fn Candidate.name(self) -> Text { @sources.map(source => source.name).join(" + ") }
 
-fn weigh(take sources: List<Source>, marks: Marks) -> Candidate {
-  tally = evidence.tally(sources, marks)
-  Candidate { sources, tally }
+pub fn Candidate.is_measured(self) -> Bool { @as_set.all(source => source.is_measured) }
+
+fn weigh(take as_set: List<Source>, marks: Marks) -> Candidate {
+  Fitted { sources, change, tally } = take fitting.fit(as_set, marks)
+  Candidate { as_set, sources, change, tally }
 }
 
 // One of the sources, or two from different places in their list.
@@ -58,8 +63,8 @@ fn singles_and_pairs(sources: [Source]) -> List<List<Source>> {
   groups
 }
 
-// The best fit comes first. A tie goes to a single source, then to whichever explains more, and
-// then to whichever has fewer false alarms, which a rounded fit can hide.
+// The best fit comes first. A tie goes to a single source, then to whichever explains more, then
+// to whichever has fewer false alarms, which a rounded fit can hide, and then to the least change.
 spec fn beats(one: Candidate, other: Candidate) -> Bool {
   if one.tally.fit() != other.tally.fit() { return one.tally.fit() > other.tally.fit() }
   if one.sources.size != other.sources.size { return one.sources.size < other.sources.size }
@@ -67,7 +72,11 @@ spec fn beats(one: Candidate, other: Candidate) -> Bool {
     return one.tally.explained > other.tally.explained
   }
 
-  one.tally.false_alarms < other.tally.false_alarms
+  if one.tally.false_alarms != other.tally.false_alarms {
+    return one.tally.false_alarms < other.tally.false_alarms
+  }
+
+  one.change < other.change
 }
 
 spec fn is_best_first(candidates: [Candidate]) -> Bool {
@@ -90,13 +99,23 @@ pub fn rank(sources: [Source], marks: Marks) -> List<Candidate> {
   claim every it in result { it.tally == evidence.tally(it.sources, marks) }
   claim every at in 1..result.size { result[at - 1].tally.fit() >= result[at].tally.fit() }
   claim every group in singles_and_pairs(sources) {
-    any it in result { identical(it.sources, group) }
+    any it in result { identical(it.as_set, group) }
   }
 
+  claim every it in result { is_best_fit(it.sources, it.as_set, marks) }
+  claim every it in result { it.change == total_change(it.sources, it.as_set) }
+
+  // Fitting never second-guesses a measurement, or does worse than the settings.
+  claim every it in result {
+    if it.is_measured() { identical(it.sources, it.as_set) and it.change == 0 }
+  }
+
+  claim every it in result { it.tally.fit() >= evidence.tally(it.as_set, marks).fit() }
+
   // No source is paired with itself, and no candidate comes twice.
-  claim every it in result { is_drawn_from(it.sources, sources) }
+  claim every it in result { is_drawn_from(it.as_set, sources) }
   claim if sources.all_distinct(source => source.id) {
-    result.all_distinct(it => lineup(it.sources))
+    result.all_distinct(it => lineup(it.as_set))
   }
 
   claim is_best_first(result)
@@ -108,7 +127,7 @@ pub fn rank(sources: [Source], marks: Marks) -> List<Candidate> {
 
   var candidates = singles_and_pairs(sources).map(group => weigh(group, marks))
   candidates.sort_by(
-    it => (-it.tally.fit(), it.sources.size, -it.tally.explained, it.tally.false_alarms)
+    it => (-it.tally.fit(), it.sources.size, -it.tally.explained, it.tally.false_alarms, it.change)
   )
   candidates
 }

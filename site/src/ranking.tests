@@ -1,5 +1,5 @@
 import ./evidence { Mark }
-import ./fixtures { march, painted, pump_in, room, stay }
+import ./fixtures { march, painted, pump_in, room, stay, unmeasured }
 
 fn fits(candidates: [Candidate]) -> List<Text> {
   candidates.map(candidate => "{candidate.name()}: {candidate.tally.fit()}")
@@ -53,6 +53,14 @@ test "of two sources that explain the same, the one with fewer false alarms lead
   ranked = rank(each([loud, soft], [soft, loud]), marks)
   expect fits(shortlist(ranked)) == ["Pump 101: 32", "Pump 103: 32"]
   expect leader(ranked)?.name() == "Pump 101"
+}
+
+test "a source can have a different loudness in each row, and a tie goes to the least change" {
+  // Either needs 37 dB to disturb 103 alone. Together, 31 and 36 dB would be as small a change.
+  (soft, loud) = (unmeasured(pump_in(101, 30)), unmeasured(pump_in(105, 34)))
+  ranked = rank([soft, loud], painted([(1, 103, :disturbed)]))
+  expect fits(ranked) == ["Pump 105: 100", "Pump 101: 100", "Pump 101 + Pump 105: 100"]
+  expect ranked.map(it => it.sources.map(source => Int(source.loudness))) == [[37], [37], [30, 37]]
 }
 
 // These are small, so that generated sources and marks often meet.

@@ -143,6 +143,10 @@ view Trial() {
     "On its own it fits " <strong>"{tally.fit()}%"</strong>
     ": {tally.explained} explained, {tally.unexplained} unexplained and {false_alarms(tally)}."
   </p>
+  <small class="muted">
+    "This preview is at the setting, {source.loudness} dB."
+    if not source.is_measured { " The ranking will use the loudness that fits best." }
+  </small>
   <button
     type="button"
     disabled={best.tally.fit() <= tally.fit()}

@@ -18,7 +18,9 @@ test "a new source is placed by a click, heard at once, and ranked when it's sav
     == ["On its own it fits 20%: 1 explained, 4 unexplained and 0 false alarms."]
   tab.click("Save source")
   expect tab.texts(css(".source small")).last() == "Floor 2 · 37 dB"
-  expect tab.texts(css(".row-link"))[..2] == ["Pump + Bar", "Pump + Ice machine"]
+
+  // It isn't measured, so it's ranked at 43 dB, which reaches 111 too.
+  expect tab.texts(css(".row-link"))[..2] == ["Pump + Ice machine", "Pump + Bar"]
 }
 
 test "placing a source paints nothing, and Cancel leaves the source as it was" {

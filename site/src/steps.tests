@@ -2,11 +2,11 @@
 import json
 import test_tabs { BrowserTab, css, open_blank_tab, role }
 import time { Date }
-import ./building { Building, Spot }
+import ./building { Building, Spot, basement }
 import ./casebook { Casebook }
 import ./evidence { Mark }
 import ./fixtures { room }
-import ./source { Source }
+import ./source { Loudness, Source }
 
 pub fn tile(number: Int) -> Text { css("#room-{number}") }
 
@@ -62,6 +62,32 @@ pub fn inn() -> Casebook {
   book.paint(february(28), [101, 102, 111, 212].map(room), :disturbed)
   book.paint(february(28), [103, 107, 206].map(room), :quiet)
   book.paint(february(28), [room(108)], :empty)
+  book
+}
+
+// Neither source is measured. The pump has to be 59 dB to reach all four complaints.
+pub fn annex(pump_setting: Loudness = 48) -> Casebook {
+  var book = Casebook("The Annex", Building { floors: 3, bays: 6 })
+  book.put_source(Source {
+    id: 1,
+    name: "Pump",
+    kind: :pump,
+    spot: Spot { level: basement, bay: 1, row: :corridor },
+    loudness: pump_setting,
+    is_measured: false,
+  })
+
+  book.put_source(Source {
+    id: 2,
+    name: "Ice machine",
+    kind: :ice_machine,
+    spot: Spot { level: 1, bay: 3, row: :corridor },
+    loudness: 40,
+    is_measured: false,
+  })
+
+  book.paint(february(28), [101, 103, 105, 201].map(room), :disturbed)
+  book.paint(february(28), [109, 205, 301].map(room), :quiet)
   book
 }
 

@@ -3,6 +3,7 @@
 .suspects :global(th), .suspects :global(th button) { font-size: 0.72rem; line-height: 1.15; white-space: normal; }
 
 .row-link { min-height: 0; text-align: start; white-space: pre-wrap; overflow-wrap: anywhere; }
+.fitted { display: block; color: var(--muted-foreground); white-space: pre-wrap; overflow-wrap: anywhere; }
 
 .fit {
   display: inline-block;
@@ -14,4 +15,5 @@
 
 h2 { margin: 0; }
 .suspects :global(td.wrap) { min-width: 5.5rem; }
+.treat-all { justify-self: start; }
 .paging { margin-top: 0.75rem; }

@@ -4,6 +4,8 @@ import extra/data_table { Query }
 import widgets/tabs
 import ./inquiry
 import ./ranking { Candidate }
+import ./source { Source }
+import ./store
 
 const rows_per_page = 10
 
@@ -24,6 +26,7 @@ fn Selection.candidates(self) -> List<Candidate> {
 data Line {
   ids: List<Int>,
   name: Text,
+  loudnesses: Text,
   fit: Int,
   explained: Int,
   unexplained: Int,
@@ -37,11 +40,24 @@ fn line_for(candidate: Candidate) -> Line {
   Line {
     ids: candidate.ids(),
     name: candidate.name(),
+    loudnesses: fitted_loudnesses(candidate),
     fit: tally.fit(),
     explained: tally.explained,
     unexplained: tally.unexplained,
     false_alarms: tally.false_alarms,
   }
+}
+
+// A source is named only if its partner is measured, and so has no figure here.
+fn fitted_loudnesses(candidate: Candidate) -> Text {
+  var fitted = List<Source>()
+  for at, source in candidate.sources {
+    if not candidate.as_set[at].is_measured { fitted.push(source) }
+  }
+
+  first = fitted.first() else return ""
+  figures = "at {fitted.map(source => "{source.loudness}").join(" and ")} dB"
+  if fitted.size == candidate.sources.size { figures } else { "with {first.name} {figures}" }
 }
 
 live columns = [
@@ -69,6 +85,14 @@ pub view Suspects() {
       </tabs.Tabs>
     </header>
     <tabs.Panel id="ranking"><Ranking key={@selection} selection={@selection}/></tabs.Panel>
+    if store.book.sources.any(source => source.is_measured) {
+      <button
+        class="small treat-all"
+        on.click={store.change(book => book.treat_all_as_unmeasured())}
+      >
+        "Treat all as unmeasured"
+      </button>
+    }
   </section>
 }
 
@@ -92,17 +116,22 @@ view Ranking(selection: Selection) {
   >
     view cell(line, field) {
       match field {
-        "name" => <button
-          class="plain row-link"
-          aria-current={inquiry.candidate?.ids() == line.ids}
-          on.click={inquiry.pick(line.ids)}
-        >
-          {line.name}
-        </button>
+        "name" => <Name line={line}/>
         "fit" => <span class="fit" style.--fit="{line.fit}%">"{line.fit}%"</span>
         else => "{@table.cell_text(line, field)}"
       }
     }
   </data_table.Table>
   if @lines.size > rows_per_page { <data_table.Footer table={@table} class="paging"/> }
+}
+
+view Name(line: Line) {
+  <button
+    class="plain row-link"
+    aria-current={inquiry.candidate?.ids() == line.ids}
+    on.click={inquiry.pick(line.ids)}
+  >
+    {line.name}
+  </button>
+  if not line.loudnesses.is_empty() { <small class="fitted">{line.loudnesses}</small> }
 }

@@ -2,6 +2,7 @@
 import ./drafting
 import ./inquiry
 import ./ranking { Candidate }
+import ./source { Loudness, Source }
 
 pub view Verdict() {
   <section class="panel verdict" aria-label="Verdict">
@@ -45,7 +46,21 @@ view Summary(candidate: Candidate) {
     <strong>"{@tally.unexplained}"</strong>
     " unexplained = {inquiry.complaints.with_noun("complaint", "complaints")}"
   </p>
+  for at, source in candidate.as_set if not source.is_measured {
+    <p class="fitted">{describe_fit(source, candidate.sources[at].loudness)}</p>
+  }
   if @is_leader { <Doubts leader={candidate}/> }
+}
+
+fn describe_fit(source: Source, fitted: Loudness) -> Text {
+  over = fitted - source.loudness
+  distance = if over == 0 {
+    "which is"
+  } else {
+    "{over.abs()} dB {if over > 0 { "over" } else { "under" }}"
+  }
+
+  "{source.name} fits best at {fitted} dB, {distance} its setting."
 }
 
 view Doubts(leader: Candidate) {

@@ -1,0 +1,113 @@
+// What the page makes of sources whose loudness it has to work out.
+import test_tabs { BrowserTab, css, open_tab, role }
+import ./fixtures { room }
+import ./steps { annex, february, loud_rooms, open_case, open_inn, tile, unmeasured_sources }
+
+with test_tabs
+
+fn rows(tab: BrowserTab) -> List<Text> {
+  tab.texts(css(".suspects :is(.row-link, .fitted, .fit)"))
+    .join(" ")
+    .split_text("% ")
+    .map(row => row.strip_suffix("%") else row)
+    .map(row => "{row}%")
+}
+
+fn verdict(tab: BrowserTab) -> List<Text> { tab.texts(css(".verdict :is(h2, p)")) }
+
+fn pick(tab: BrowserTab, name: Str) { tab.click(role(:button, name)) }
+
+// The Annex, as the page saved it before a source could be unmeasured.
+const old_file = `{"hotel":"The Annex","is_example":false,"building":{"floors":3,"bays":6},"sources":[{"id":1,"name":"Pump","kind":"pump","spot":{"level":-1,"bay":1,"row":"corridor"},"loudness":48,"nights_off":[]},{"id":2,"name":"Ice machine","kind":"ice_machine","spot":{"level":1,"bay":3,"row":"corridor"},"loudness":40,"nights_off":[]}],"marks":[[{"night":"2027-02-28","room":{"floor":1,"bay":1,"is_front":true}},"disturbed"],[{"night":"2027-02-28","room":{"floor":1,"bay":2,"is_front":true}},"disturbed"],[{"night":"2027-02-28","room":{"floor":1,"bay":3,"is_front":true}},"disturbed"],[{"night":"2027-02-28","room":{"floor":2,"bay":1,"is_front":true}},"disturbed"],[{"night":"2027-02-28","room":{"floor":1,"bay":5,"is_front":true}},"quiet"],[{"night":"2027-02-28","room":{"floor":2,"bay":3,"is_front":true}},"quiet"],[{"night":"2027-02-28","room":{"floor":3,"bay":1,"is_front":true}},"quiet"]],"highest_id":2}`
+
+test "an older file is measured until all its sources are treated as unmeasured, in one step" {
+  tab = open_tab("/")
+  tab.add_file("annex.json", "application/json", old_file.bytes)
+  tab.type(css("[type=file]"), "annex.json")
+  tab.click("Replace")
+  measured: List<Text> = [
+    "Best explanation",
+    "Pump + Ice machine",
+    "75% fit",
+    "3 explained + 1 unexplained = 4 complaints",
+  ]
+  expect verdict(tab) == measured
+
+  tab.click("Treat all as unmeasured")
+  expect not tab.is_visible("Treat all as unmeasured")
+  expect rows(tab) == ["Pump at 59 dB 100%", "Ice machine at 51 dB 66%"]
+  expect verdict(tab) == [
+    "Best explanation",
+    "Pump",
+    "100% fit",
+    "4 explained + 0 unexplained = 4 complaints",
+    "Pump fits best at 59 dB, 11 dB over its setting.",
+  ]
+  tab.click("All pairs")
+  expect rows(tab) == ["Pump + Ice machine at 59 and 40 dB 100%"]
+  expect tab.texts(css(".source small")) == ["Basement · 48 dB", "Floor 1 · 40 dB"]
+  expect unmeasured_sources(tab) == ["Pump", "Ice machine"]
+
+  tab.click("Undo")
+  expect verdict(tab) == measured and tab.is_visible("Treat all as unmeasured")
+}
+
+test "the drawing, the readout and the loose ends go by the fitted loudnesses on show" {
+  tab = open_case(annex())
+  expect loud_rooms(tab) == "101 102 103 104 105 106 201 202"
+  tab.hover(tile(201))
+  expect tab.has_text(css(".readout"), "201 gets 30 dB")
+  expect tab.is_visible("Every complaint is explained.")
+  pick(tab, "Ice machine")
+  expect tab.texts(css(".false-alarms .stay")) == ["109", "205"]
+  expect tab.is_visible("Room 205: quiet, but should have heard it")
+}
+
+test "the search for another source leaves out what the fitted loudness explains" {
+  var book = annex()
+  book.paint(february(28), [room(312)], :disturbed)
+  tab = open_case(book)
+  pick(tab, "Pump")
+  tab.click("Where else could it come from?")
+  expect loud_rooms(tab) == "312"
+}
+
+test "a source can fit best under its setting, or at it" {
+  tab = open_case(annex(pump_setting: 69))
+  expect verdict(tab)[..3] == ["Best explanation", "Pump", "100% fit"]
+  expect tab.texts(css(".verdict .fitted")) == ["Pump fits best at 66 dB, 3 dB under its setting."]
+  tab.click("All pairs")
+  pick(tab, "Pump + Ice machine")
+
+  // Together they have to be 6 dB softer to spare 205, and the first source takes all of that.
+  expect tab.texts(css(".verdict .fitted")) == [
+    "Pump fits best at 63 dB, 6 dB under its setting.",
+    "Ice machine fits best at 40 dB, which is its setting.",
+  ]
+}
+
+test "of two sources that fit alike, the one nearer its setting ranks first" {
+  var book = annex(pump_setting: 47)
+  book.paint(february(28), [109, 205, 301].map(room), :empty)
+  expect rows(open_case(book)) == ["Ice machine at 51 dB 100%", "Pump at 59 dB 100%"]
+}
+
+test "the Inn is ranked afresh when nothing in it is measured" {
+  tab = open_inn()
+  tab.click("Treat all as unmeasured")
+  expect rows(tab)[0] == "Pump + Bar at 38 and 56 dB 66%"
+  expect tab.texts(css(".sum")) == ["4 explained + 1 unexplained = 5 complaints"]
+  expect tab.texts(css(".unexplained :is(.date, .stay)")) == ["Sat, Feb 27", "101"]
+  expect tab.texts(css(".false-alarms .stay")) == ["107"]
+}
+
+test "a form previews its source at the setting, and says so" {
+  tab = open_case(annex())
+  tab.click(each("Change Pump", "Pump, Basement"))
+  expect tab.value(css("[type=range]")) == "48" and loud_rooms(tab) == ""
+  expect tab.texts(css(".trial, .trial + small")) == [
+    "On its own it fits 0%: 0 explained, 4 unexplained and 0 false alarms.",
+    "This preview is at the setting, 48 dB. The ranking will use the loudness that fits best.",
+  ]
+  expect tab.is_enabled("Try 59 dB: fits 100%, with 0 false alarms")
+}
