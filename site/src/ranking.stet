@@ -132,8 +132,19 @@ pub fn rank(sources: [Source], marks: Marks) -> List<Candidate> {
   candidates
 }
 
+// Two free loudnesses can nearly always gain a point or two, so such a pair has to gain this many.
+pub const pair_margin = 10
+
 spec fn earns_its_place(candidate: Candidate, ranked: [Candidate]) -> Bool {
-  candidate.sources.size == 1 or every single in ranked {
+  if candidate.sources.size == 1 { return true }
+  is_fitted = any source in candidate.as_set { not source.is_measured }
+  if is_fitted and any it in ranked { it.sources.size == 1 and it.tally.explained > 0 } {
+    return every it in ranked {
+      if it.sources.size == 1 { candidate.tally.fit() >= it.tally.fit() + 10 }
+    }
+  }
+
+  every single in ranked {
     if single.sources.size == 1 and candidate.sources.any(it => it.id == single.sources[0].id) {
       candidate.tally.fit() > single.tally.fit()
     }
@@ -141,13 +152,16 @@ spec fn earns_its_place(candidate: Candidate, ranked: [Candidate]) -> Bool {
 }
 
 // Leaves out each pair that fits no better than one of its sources does alone. Otherwise the top of
-// the ranking would be the real culprit, paired in turn with every harmless machine.
+// the ranking would be the real culprit, paired in turn with every harmless machine. A pair with an
+// unmeasured source has to beat every single source that explains anything, by the margin.
 pub fn shortlist(ranked: [Candidate]) -> List<Candidate> {
   claim identical(result, ranked.filter(it => earns_its_place(it, ranked)))
 
-  // Whatever is left out, something that fits as well is still there.
+  // Whatever is left out, something that fits as well is still there, or nearly so if it's fitted.
   claim every it in ranked {
-    any kept in result { kept.tally.fit() >= it.tally.fit() }
+    any kept in result {
+      kept.tally.fit() >= it.tally.fit() - if it.is_measured() { 0 } else { 9 }
+    }
   }
 
   singles = ranked.filter(it => it.sources.size == 1)
@@ -155,33 +169,36 @@ pub fn shortlist(ranked: [Candidate]) -> List<Candidate> {
 }
 
 fn outdoes(single: Candidate, pair: Candidate) -> Bool {
+  if not pair.is_measured() and single.tally.explained > 0 {
+    return single.tally.fit() + pair_margin > pair.tally.fit()
+  }
+
   pair.ids().has(single.sources[0].id) and single.tally.fit() >= pair.tally.fit()
 }
 
-// The best candidate that explains anything at all.
+// The best candidate on the shortlist, if any explains anything at all.
 pub fn leader(ranked: [Candidate]) -> Candidate? {
   claim (result is none) == every it in ranked { it.tally.explained == 0 }
   claim if result is some(best) {
     best.tally.explained > 0 and any it in ranked { identical(it, best) }
   }
 
+  // Only a pair with an unmeasured source is ever passed over, and only for want of the margin.
   claim if is_best_first(ranked) and result is some(best) {
-    every it in ranked { not beats(it, best) }
+    every it in ranked {
+      if beats(it, best) {
+        it.sources.size != 1 and not it.is_measured() and any single in ranked {
+          single.sources.size == 1 and it.tally.fit() < single.tally.fit() + 10
+        }
+      }
+    }
   }
 
-  ranked.first_where(candidate => candidate.tally.explained > 0)
+  shortlist(ranked).first_where(candidate => candidate.tally.explained > 0)
 }
 
 // The verdict and the table never disagree.
 pub proof fn the_leader_tops_the_shortlist(ranked: [Candidate]) {
   require is_best_first(ranked)
   claim if leader(ranked) is some(best) { identical(shortlist(ranked).first(), some(best)) }
-
-  // Explaining anything lifts a fit above 0, so the leader is first, and no single outdoes it.
-  if leader(ranked) is some(best) {
-    prove ranked[0].tally.explained > 0
-    prove identical(best, ranked[0])
-    prove earns_its_place(ranked[0], ranked)
-    filter_join(ranked[..1], ranked[1..], it => earns_its_place(it, ranked))
-  }
 }

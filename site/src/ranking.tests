@@ -63,6 +63,34 @@ test "a source can have a different loudness in each row, and a tie goes to the 
   expect ranked.map(it => it.sources.map(source => Int(source.loudness))) == [[37], [37], [30, 37]]
 }
 
+// Each entry has a room's number, and how many nights it was disturbed.
+fn complaints(entries: [(Int, Int)]) -> Marks {
+  painted(
+    entries.flat_map(
+      ((number, nights)) => List.filled_by(nights, at => (at + 1, number, Mark.disturbed))
+    )
+  )
+}
+
+test "a fitted pair is held to the hotel's best single source, and a measured pair to its own" {
+  marks = complaints([(101, 10), (120, 1), (901, 6), (920, 5), (1520, 3)])
+  sources = [pump_in(101, 30), pump_in(120, 30), unmeasured(pump_in(901, 30)), pump_in(920, 30)]
+
+  // Pump 901 + Pump 920 is 20 points better than either, but only 4 better than Pump 101.
+  expect fits(shortlist(rank(sources, marks))) == [
+    "Pump 101 + Pump 901: 64", "Pump 101 + Pump 920: 60", "Pump 101 + Pump 120: 44", "Pump 101: 40",
+    "Pump 901: 24", "Pump 120 + Pump 920: 24", "Pump 920: 20", "Pump 120: 4",
+  ]
+}
+
+test "a fitted pair needs no margin when no single source explains anything" {
+  // At their loudest, each brings 27 dB to 401.
+  sources = [unmeasured(pump_in(101, 31)), unmeasured(pump_in(701, 31))]
+  ranked = rank(sources, complaints([(401, 1), (2020, 24)]))
+  expect fits(shortlist(ranked)) == ["Pump 101 + Pump 701: 4", "Pump 101: 0", "Pump 701: 0"]
+  expect leader(ranked)?.name() == "Pump 101 + Pump 701"
+}
+
 // These are small, so that generated sources and marks often meet.
 type Day = Int where 1 <= it <= 3
 type Number = Int where 101 <= it <= 108

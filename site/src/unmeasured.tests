@@ -86,6 +86,43 @@ test "a source can fit best under its setting, or at it" {
   ]
 }
 
+test "a pair that gains only 9 points is passed over, and the verdict says why" {
+  tab = open_case(annex(pump_setting: 38))
+  expect rows(tab) == ["Ice machine at 51 dB 66%", "Pump at 55 dB 50%"]
+  expect verdict(tab)[..2] == ["Best explanation", "Ice machine"]
+  pick(tab, "Pump")
+  expect tab.count(css(".doubt")) == 0
+  tab.click("All pairs")
+  expect rows(tab) == ["Pump + Ice machine at 45 and 42 dB 75%"]
+  pick(tab, "Pump + Ice machine")
+  expect tab.texts(css(".doubt")) == [
+    "This fits better than the best explanation, but was passed over. A pair with an unmeasured source has to fit at least 10 points better than the best single source, and Ice machine fits 66%.",
+  ]
+
+  for control in ["Change Ice machine", "Not measured", "Save source"] { tab.click(control) }
+  expect rows(tab)
+    == ["Pump + Ice machine with Pump at 48 dB 75%", "Ice machine 50%", "Pump at 55 dB 50%"]
+  expect verdict(tab) == [
+    "Best explanation",
+    "Pump + Ice machine",
+    "75% fit",
+    "3 explained + 1 unexplained = 4 complaints",
+    "Pump fits best at 48 dB, 10 dB over its setting.",
+  ]
+}
+
+test "a pair that gains just 10 points is the best explanation" {
+  var book = annex()
+  book.paint(february(27), [101, 102, 103, 104, 201].map(room), :disturbed)
+  book.paint(february(26), [room(105)], :disturbed)
+  book.set_active(1, february(26), false)
+  tab = open_case(book)
+  expect rows(tab)[..2] == ["Pump + Ice machine at 59 and 40 dB 100%", "Pump at 59 dB 90%"]
+  expect verdict(tab)[..2] == ["Best explanation", "Pump + Ice machine"]
+  pick(tab, "Pump")
+  expect tab.texts(css(".sum")) == ["9 explained + 1 unexplained = 10 complaints"]
+}
+
 test "of two sources that fit alike, the one nearer its setting ranks first" {
   var book = annex(pump_setting: 47)
   book.paint(february(28), [109, 205, 301].map(room), :empty)
@@ -95,7 +132,12 @@ test "of two sources that fit alike, the one nearer its setting ranks first" {
 test "the Inn is ranked afresh when nothing in it is measured" {
   tab = open_inn()
   tab.click("Treat all as unmeasured")
-  expect rows(tab)[0] == "Pump + Bar at 38 and 56 dB 66%"
+  expect rows(tab) == [
+    "Pump + Bar at 38 and 56 dB 66%",
+    "Pump at 38 dB 40%",
+    "Bar at 56 dB 33%",
+    "Fan at 34 dB 0%",
+  ]
   expect tab.texts(css(".sum")) == ["4 explained + 1 unexplained = 5 complaints"]
   expect tab.texts(css(".unexplained :is(.date, .stay)")) == ["Sat, Feb 27", "101"]
   expect tab.texts(css(".false-alarms .stay")) == ["107"]

@@ -1,7 +1,7 @@
 // What the evidence says about the candidate that's showing.
 import ./drafting
 import ./inquiry
-import ./ranking { Candidate }
+import ./ranking { Candidate, pair_margin }
 import ./source { Loudness, Source }
 
 pub view Verdict() {
@@ -49,7 +49,20 @@ view Summary(candidate: Candidate) {
   for at, source in candidate.as_set if not source.is_measured {
     <p class="fitted">{describe_fit(source, candidate.sources[at].loudness)}</p>
   }
-  if @is_leader { <Doubts leader={candidate}/> }
+  if @is_leader { <Doubts leader={candidate}/> } else { <PassedOver pick={candidate}/> }
+}
+
+view PassedOver(pick: Candidate) {
+  leader = inquiry.leader else return
+  best_single = inquiry.ranked.first_where(it => it.sources.size == 1) else return
+
+  if pick.tally.fit() > leader.tally.fit() {
+    <p class="doubt">
+      "This fits better than the best explanation, but was passed over. "
+      "A pair with an unmeasured source has to fit at least {pair_margin} points better than the best single source, "
+      "and {best_single.name()} fits {best_single.tally.fit()}%."
+    </p>
+  }
 }
 
 fn describe_fit(source: Source, fitted: Loudness) -> Text {
