@@ -4,7 +4,7 @@ import ./fixtures { march, pump_in, room, stay }
 fn one_floor() -> Casebook { Casebook("Inn", Building { floors: 1, bays: 3 }) }
 
 fn offered(book: Casebook, unexplained: [Stay] = []) -> List<Int> {
-  find(book, march(9), unexplained).map(it => it.room.number())
+  find(book, book.sources, march(9), unexplained).map(it => it.room.number())
 }
 
 test "a room is offered under 25 dB, and only tonight's sources count" {

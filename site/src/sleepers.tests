@@ -1,9 +1,9 @@
-import test_tabs { BrowserTab, css }
+import test_tabs { BrowserTab, css, role }
 import ./building { Building, Spot, basement }
 import ./casebook { Casebook }
 import ./fixtures { pump_in, room }
 import ./source { Source }
-import ./steps { february, inn, open_case, open_inn, tile }
+import ./steps { annex, february, inn, open_case, open_inn, tile }
 
 with test_tabs
 
@@ -129,4 +129,49 @@ test "the panel doubts no explanation when there isn't one" {
   tab.click("Pump active on Sun, Feb 28")
   expect held_back(tab) == "103 105 106 107 205"
   expect tab.count(css(".sleepers .alert")) == 0
+}
+
+// Every offer, with its level.
+fn all_offers(tab: BrowserTab) -> List<Text> {
+  if tab.has_text(css(".sleepers"), "Show all") { tab.click(css(".sleepers button")) }
+  tab.texts(css(".sleepers li > *")).chunks(3).map(parts => "{parts[0]}: {parts[2]}")
+}
+
+test "a suspect that's fitted louder than its setting counts at that, whichever row is picked" {
+  tab = open_case(annex())
+  before = all_offers(tab)
+  expect before.size == 20 and before[0] == "301: 22 dB"
+  expect not before.any(offer => offer.starts_with("204"))
+  tab.click(role(:button, "Ice machine"))
+  expect tab.texts(css(".verdict h2")) == ["Ice machine"] and all_offers(tab) == before
+
+  for name in ["Pump", "Ice machine"] {
+    for control in ["Change {name}", "Not measured", "Save source"] { tab.click(control) }
+  }
+
+  expect all_offers(tab).has("204: 23 dB")
+}
+
+test "a suspect that's fitted softer than its setting still counts at its setting" {
+  expect all_offers(open_case(annex(pump_setting: 69))) == [
+    "311: 13 dB", "312: 13 dB", "309: 17 dB", "310: 17 dB",
+    "211: 21 dB", "212: 21 dB", "307: 21 dB", "308: 21 dB",
+  ]
+}
+
+test "a suspect counts at its fitted loudness even when the explanation is in doubt" {
+  var book = annex(pump_setting: 47)
+  book.paint(february(28), [109, 205, 301].map(room), :empty)
+  tab = open_case(book)
+  expect tab.has_text(css(".sleepers .alert"), "until a room is confirmed quiet")
+  expect all_offers(tab).sorted()
+    == ["302: 22 dB", "309: 22 dB", "310: 22 dB", "311: 18 dB", "312: 18 dB"]
+}
+
+test "which complaints hold their neighbors back goes by the fitted loudnesses" {
+  tab = open_inn()
+  tab.click("Treat all as unmeasured")
+
+  // The last four go by their distance from 101, whose complaint on the 27th is unexplained.
+  expect all_offers(tab) == ["206: 22 dB", "208: 23 dB", "204: 23 dB", "205: 23 dB", "203: 23 dB"]
 }
