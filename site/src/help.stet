@@ -2,9 +2,11 @@
 import icons { Icon }
 import widgets/dialog
 import widgets/shortcuts
+import ./fitting { most_over, most_under }
 import ./keys
+import ./ranking { pair_margin }
 import ./sound { corridor_loss, door_loss, floor_loss, wall_loss }
-import ./source { disturbing_level }
+import ./source { disturbing_level, max_loudness, min_loudness }
 
 pub view Help() {
   var is_open = false
@@ -45,5 +47,30 @@ view Method() {
     "A false alarm is a quiet room that it should have disturbed. "
     "A pair makes the shortlist only if it fits better than both of its sources do alone."
   </p>
+  <Fitting/>
   <p>"This is a rough model, so take the ranking as advice on where to go and listen first."</p>
+}
+
+view Fitting() {
+  <h3>"If you don't know how loud it is"</h3>
+  <p>
+    "Leave “Not measured” ticked, or press “Treat all as unmeasured”. "
+    "The page tries each whole decibel from {most_under} under the source's setting to {most_over} over, "
+    "within {min_loudness} to {max_loudness} dB and the same on every night, and ranks it at the one that fits best. "
+    "Among equal fits it takes the least change, and then the softer. "
+    "A pair is fitted together, so a source can have a different loudness in each row."
+  </p>
+  <p>
+    "The drawing, the readout and the loose ends use the fitted loudnesses of the row on show. "
+    "Your settings never change, and a source's form previews it at its setting."
+  </p>
+  <p>
+    "Two free loudnesses can nearly always gain a point or two. "
+    "So a pair with an unmeasured source makes the shortlist only if it fits at least {pair_margin} points better "
+    "than the best single source, unless no single source explains anything. “All pairs” still lists it."
+  </p>
+  <p>
+    "For light sleepers, each source in the best explanation counts at the louder of its setting and its fitted loudness, "
+    "even if that explanation is in doubt. Every other source counts at its setting, whichever row you pick."
+  </p>
 }

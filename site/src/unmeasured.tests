@@ -153,3 +153,15 @@ test "a form previews its source at the setting, and says so" {
   ]
   expect tab.is_enabled("Try 59 dB: fits 100%, with 0 false alarms")
 }
+
+test "the help gives the range that's tried, the margin for a pair and the rule for light sleepers" {
+  tab = open_inn()
+  tab.click("How it works")
+  for words in [
+    "from 10 under the source's setting to 20 over, within 30 to 90 dB",
+    "at least 10 points better than the best single source",
+    "the louder of its setting and its fitted loudness",
+  ] {
+    expect tab.has_text(css("dialog"), words)
+  }
+}
