@@ -8,5 +8,5 @@
 .readout { min-height: 2lh; margin: 0; color: #d5daf2; font-size: 0.85rem; }
 
 @media (max-width: 44rem) {
-  .readout { min-height: 4lh; }
+  .readout { min-height: 5lh; }
 }

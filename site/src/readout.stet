@@ -21,8 +21,9 @@ pub view Readout() {
   <p class="readout">
     if @pointed is some(room) and store.book.building.has_room(room) {
       <strong>
-        "{room.number()} gets {level_at(drafting.sounding, room.spot(), calendar.night)} dB."
+        "{room.number()} gets {level_at(drafting.sounding, room.spot(), calendar.night)} dB"
       </strong>
+      " from just the sources on show."
       for source in drafting.sounding { " {journey(source, room, calendar.night)}" }
     } else if not drafting.is_open {
       "Click or drag over rooms to paint them. Point at one to see how the sound gets there."
