@@ -20,5 +20,5 @@ h2 { margin: 0.15rem 0 0; font-size: 1.5rem; white-space: pre-wrap; }
 }
 
 .dial strong { font-size: 1.15rem; }
-.fitted { font-size: 0.85rem; white-space: pre-wrap; overflow-wrap: anywhere; }
+.fitted { margin: 0; font-size: 0.85rem; white-space: pre-wrap; overflow-wrap: anywhere; }
 .doubt { padding-top: 0.5rem; border-top: 1px solid #8884; font-size: 0.85rem; }
