@@ -1,4 +1,8 @@
 .source { display: flex; align-items: center; gap: 0.6rem; width: 100%; text-align: start; line-height: 1.3; }
+
+/* The look pulls a button's icon into its padding, and this button has none. */
+.source > :global(svg) { margin-inline: 0; }
+
 .source strong { display: block; max-width: 11rem; white-space: pre-wrap; overflow-wrap: break-word; }
 .source:hover strong { text-decoration: underline; }
 .pencil { margin-left: auto; color: var(--muted-foreground); font-size: 0.75rem; }

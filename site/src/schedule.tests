@@ -50,3 +50,11 @@ test "names that differ only at their ends or in their spaces don't look the sam
   fans = tab.bounding_boxes(css(".row-link", text: "Fan A"))
   expect fans.size == 2 and fans[0].width != fans[1].width
 }
+
+test "no source's icon reaches outside its cell, where it would be clipped" {
+  tab = open_inn()
+  cells = tab.bounding_boxes(css(".schedule td:first-child"))
+  symbols = tab.bounding_boxes(css(".source > svg"))
+  expect symbols.size == 3
+  for at, symbol in symbols { expect symbol.x >= cells[at].x }
+}
