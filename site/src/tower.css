@@ -1,10 +1,3 @@
-.scroller { overflow-x: auto; padding: 0.75rem 1.5rem 1rem 0; }
-
-/* A tall hotel scrolls by itself, so that the brushes and the verdict stay in view. */
-@media screen and (min-width: 44rem) {
-  .scroller { max-height: max(42rem, 100dvh - 18rem); }
-}
-
 .tower {
   display: grid;
   gap: var(--storey-gap);
@@ -131,7 +124,6 @@
 }
 
 @media (max-width: 44rem) {
-  .scroller { padding-right: 4px; }
   .tower { min-width: calc(var(--bays) * 1.9rem); --lean: 0deg; --storey-gap: 10px; }
   .storey { grid-template-columns: 1fr; }
   .slab { grid-template-rows: 34px 16px 34px; }

@@ -6,6 +6,7 @@ import ./drafting
 import ./evidence { Finding, Stay }
 import ./painting
 import ./readout
+import ./scroller { Scroller }
 import ./source { Source, disturbing_level }
 import ./store
 import ./symbols { KindIcon, MarkIcon }
@@ -13,7 +14,7 @@ import ./symbols { KindIcon, MarkIcon }
 live building = store.book.building
 
 pub view Tower() {
-  <div class="scroller">
+  <Scroller>
     <div
       class="tower"
       class.placing={drafting.is_open}
@@ -23,7 +24,7 @@ pub view Tower() {
     >
       for level in reverse basement..=@building.roof() { <Storey level={level}/> }
     </div>
-  </div>
+  </Scroller>
 }
 
 view Storey(level: Level) {

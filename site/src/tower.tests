@@ -1,5 +1,6 @@
-import test_tabs { css, open_tab }
-import ./steps { open_inn }
+import test_tabs { BrowserTab, css, open_tab, wait }
+import ./building { Building, max_bays }
+import ./steps { choose, inn, open_case, open_inn, tile }
 
 with test_tabs
 
@@ -27,4 +28,41 @@ test "each source is drawn in its own cell, and dimmed on a night when it's off"
   expect tab.count(css(".marker.off")) == 0
   tab.click("Sat, Feb 27: 1 disturbed")
   expect tab.name_of(css(".marker.off")) == "Pump, Floor 1"
+}
+
+// The browser reports a scroll or a new size with its next frame.
+fn ways_to_more(tab: BrowserTab) -> List<Text> {
+  wait(100ms)
+  tab.texts(css(".more button"))
+}
+
+fn is_in_sight(tab: BrowserTab, number: Int) -> Bool {
+  (box, frame) = (tab.bounding_box(tile(number)), tab.bounding_box(css(".scroller")))
+  frame.x <= box.x and box.x + box.width <= frame.x + frame.width
+}
+
+test "a hotel that's cut off shows which way there's more, and goes there" {
+  var book = inn()
+  book.rebuild(Building { floors: 2, bays: max_bays })
+  tab = open_case(book)
+  tab.resize(each(1280, 390), 800)
+  expect ways_to_more(tab) == ["More to the right"] and not is_in_sight(tab, 139)
+  tab.scroll_by(css(".scroller"), 100.0, 0.0)
+  expect ways_to_more(tab) == ["More to the left", "More to the right"]
+  tab.click("More to the right")
+  expect ways_to_more(tab) == ["More to the left"]
+  expect is_in_sight(tab, 139) and not is_in_sight(tab, 101)
+  tab.click("More to the left")
+  expect is_in_sight(tab, 109)
+}
+
+test "the way to more comes and goes with the size of the hotel and of the window" {
+  tab = open_inn()
+  expect ways_to_more(tab).is_empty()
+  choose(tab, "Name and size…")
+  tab.type("Rooms on each side", "15")
+  tab.click("Save")
+  expect ways_to_more(tab) == ["More to the right"]
+  tab.resize(1600, 800)
+  expect ways_to_more(tab).is_empty() and is_in_sight(tab, 130)
 }
