@@ -1,6 +1,9 @@
 // Works out the loudnesses at which a source, or a pair of sources, best fits the evidence.
 import ./evidence { Mark, Marks, Stay, Tally }
 import ./source { Loudness, Source, disturbing_level, max_loudness, min_loudness }
+import ./sound
+
+part proofs/fitting
 
 // How far from its setting an unmeasured source may be, in decibels.
 pub const most_under = 10
@@ -18,13 +21,14 @@ data Reach { loss: Loss, partner_loss: Loss }
 data Trial { loudness: Loudness, partner_loudness: Loudness, change: Int, tally: Tally }
 
 // All that a group's trials need to know of it, and of the marks.
-data Survey {
+type Survey {
   leeway: Leeway,
   partner_leeway: Leeway,
   complaints: Size,
   disturbed: List<Reach>,
   quiet: List<Reach>,
 }
+  claim @disturbed.size <= @complaints
 
 // `sources` are at their fitted loudnesses, which are `change` decibels from the settings in all.
 pub data Fitted { sources: List<Source>, change: Int, tally: Tally }
@@ -78,10 +82,27 @@ pub fn fit(group: [Source], marks: Marks) -> Fitted {
   claim result.tally == evidence.tally(result.sources, marks)
   claim result.change == total_change(result.sources, group)
 
-  best = survey(group, marks).best_trial()
+  // Fitting never second-guesses a measurement, or does worse than the settings.
+  claim if group.all(it => it.is_measured) {
+    identical(result.sources, group) and result.change == 0
+  }
+
+  claim result.tally.fit() >= evidence.tally(group, marks).fit()
+
+  found = survey(group, marks)
+  best = found.best_trial()
   var sources: List<Source> = [Source { ..group[0], loudness: best.loudness, is_measured: true }]
   if group.size == 2 {
     sources.push(Source { ..group[1], loudness: best.partner_loudness, is_measured: true })
+  }
+
+  prove is_allowed(sources, group)
+  proof a_trial_is_true(found, sources, group, marks)
+  proof a_trial_is_true(found, group, group, marks)
+  prove every tried: List<Source> {
+    if is_allowed(tried, group) { not is_preferred(tried, sources, group, marks) }
+  } by {
+    a_trial_is_true(found, tried, group, marks)
   }
 
   Fitted { sources, change: best.change, tally: best.tally }
@@ -109,6 +130,9 @@ fn partner_leeway(group: [Source]) -> Leeway {
 }
 
 fn survey(group: [Source], marks: Marks) -> Survey {
+  require 1 <= group.size <= 2
+  claim result.is_of(group, marks)
+
   Survey {
     leeway: leeway(group[0]),
     partner_leeway: partner_leeway(group),
@@ -124,6 +148,8 @@ fn loss_to(stay: Stay, source: Source) -> Loss {
 }
 
 fn reach_to(stay: Stay, group: [Source]) -> Reach {
+  require 1 <= group.size <= 2
+
   Reach {
     loss: loss_to(stay, group[0]),
     partner_loss: if group.size == 2 { loss_to(stay, group[1]) } else { total_loss },
@@ -132,9 +158,18 @@ fn reach_to(stay: Stay, group: [Source]) -> Reach {
 
 // The stays with this mark, without those that the group couldn't disturb even at its loudest.
 fn reaches(group: [Source], wanted: Mark, marks: Marks) -> List<Reach> {
+  require 1 <= group.size <= 2
+  claim result.size <= marks.count((_, mark) => mark == wanted)
+  claim stands_for(result, marks.entry_list(), wanted, group)
+
   (loudest, partner_loudest) = (leeway(group[0]).loudest, partner_leeway(group).loudest)
   var found = List<Reach>()
   for stay, mark in marks {
+    spec seen = marks.entry_list()[..marks.size - _rest.size()]
+
+    invariant found.size <= seen.count(it => it.value == wanted)
+    invariant stands_for(found, seen, wanted, group)
+
     if mark != wanted { continue }
     reach = reach_to(stay, group)
     if reach.loudness_needed(partner_loudest) <= loudest { found.push(reach) }
@@ -163,13 +198,34 @@ fn Reach.loudness_needed(self, partner_loudness: Loudness) -> Int {
 // How many of these stays are within earshot at each loudness of the first source. A stay comes
 // within earshot at some loudness and stays there, so one pass over them is enough.
 fn count_by_loudness(stays: [Reach], partner_loudness: Loudness) -> List<Int> {
+  claim result.size == max_loudness + 1
+  claim every loudness: Loudness {
+    result[loudness] == count_within(stays, loudness, partner_loudness)
+  }
+
   var counts = List.filled(max_loudness + 1, 0)
-  for reach in stays {
+  for done, reach in stays {
+    invariant counts.size == max_loudness + 1
+    invariant every at in 0..=max_loudness {
+      counts[at] == count_at(stays[..done], at, partner_loudness)
+    }
+
     needed = reach.loudness_needed(partner_loudness)
     if needed <= max_loudness { counts[needed] += 1 }
   }
 
-  for loudness in 1..=max_loudness { counts[loudness] += counts[loudness - 1] }
+  prove counts[0] == count_within(stays, 0, partner_loudness)
+  for loudness in 1..counts.size {
+    invariant counts.size == max_loudness + 1
+    invariant every at in 0..loudness { counts[at] == count_within(stays, at, partner_loudness) }
+    invariant every at in loudness..=max_loudness {
+      counts[at] == count_at(stays, at, partner_loudness)
+    }
+
+    proof one_step_louder(stays, loudness, partner_loudness)
+    counts[loudness] += counts[loudness - 1]
+  }
+
   counts
 }
 
@@ -195,11 +251,22 @@ fn Survey.trial(
 
 // The best trial that has the partner at this loudness.
 fn Survey.best_beside(self, partner_loudness: Loudness) -> Trial {
+  proved require @partner_leeway.has(partner_loudness)
+  claim @allows(result)
+  claim every other: Loudness {
+    if @leeway.has(other) { not @trial_at(other, partner_loudness).beats(result) }
+  }
+
   explained = count_by_loudness(@disturbed, partner_loudness)
   false_alarms = count_by_loudness(@quiet, partner_loudness)
   softest = @leeway.softest
   var best = @trial(softest, partner_loudness, explained[softest], false_alarms[softest])
   for loudness in softest + 1..=@leeway.loudest {
+    invariant @allows(best)
+    invariant every other: Loudness {
+      if softest <= other < loudness { not @trial_at(other, partner_loudness).beats(best) }
+    }
+
     trial = @trial(loudness, partner_loudness, explained[loudness], false_alarms[loudness])
     if trial.beats(best) { best = trial }
   }
@@ -208,8 +275,26 @@ fn Survey.best_beside(self, partner_loudness: Loudness) -> Trial {
 }
 
 fn Survey.best_trial(self) -> Trial {
+  claim @allows(result)
+  claim every partner: Loudness {
+    every other: Loudness {
+      if @partner_leeway.has(partner) and @leeway.has(other) {
+        not @trial_at(other, partner).beats(result)
+      }
+    }
+  }
+
   var best = @best_beside(@partner_leeway.softest)
   for partner_loudness in @partner_leeway.softest + 1..=@partner_leeway.loudest {
+    invariant @allows(best)
+    invariant every partner: Loudness {
+      every other: Loudness {
+        if @partner_leeway.softest <= partner < partner_loudness and @leeway.has(other) {
+          not @trial_at(other, partner).beats(best)
+        }
+      }
+    }
+
     trial = @best_beside(partner_loudness)
     if trial.beats(best) { best = trial }
   }

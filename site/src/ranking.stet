@@ -93,6 +93,12 @@ spec fn is_plainly_better(one: Candidate, other: Candidate) -> Bool {
     and one.tally != other.tally
 }
 
+proof fn plainly_better_beats(one: Candidate, other: Candidate) {
+  require one.tally.explained + one.tally.unexplained
+    == other.tally.explained + other.tally.unexplained
+  claim if is_plainly_better(one, other) { beats(one, other) }
+}
+
 pub fn rank(sources: [Source], marks: Marks) -> List<Candidate> {
   spec complaints = marks.count((_, mark) => mark == :disturbed)
   claim every it in result { it.tally.explained + it.tally.unexplained == complaints }
@@ -129,6 +135,14 @@ pub fn rank(sources: [Source], marks: Marks) -> List<Candidate> {
   candidates.sort_by(
     it => (-it.tally.fit(), it.sources.size, -it.tally.explained, it.tally.false_alarms, it.change)
   )
+  prove every later in 0..candidates.size {
+    every earlier in 0..later {
+      not is_plainly_better(candidates[later], candidates[earlier])
+    }
+  } by {
+    plainly_better_beats(candidates[later], candidates[earlier])
+  }
+
   candidates
 }
 
@@ -165,6 +179,11 @@ pub fn shortlist(ranked: [Candidate]) -> List<Candidate> {
   }
 
   singles = ranked.filter(it => it.sources.size == 1)
+  prove every it in ranked {
+    earns_its_place(it, ranked)
+      == (it.sources.size == 1 or singles.all(single => not outdoes(single, it)))
+  }
+
   ranked.filter(it => it.sources.size == 1 or singles.all(single => not outdoes(single, it)))
 }
 

@@ -166,6 +166,12 @@ pub fn advise(book: Casebook, tonight: Date, suspects: [Source]) -> List<Refuge>
   prove (doubt is none) == can_be_relied_on(suspects, book)
   trusted: [Source] = if doubt is none { suspects } else { [] }
   sources = erring_loud(book.sources, suspects)
+  prove every room: Room {
+    level_at(book.sources, room.spot(), tonight) <= level_at(sources, room.spot(), tonight)
+  } by {
+    source.louder_is_never_quieter(book.sources, sources, room.spot(), tonight)
+  }
+
   find(book, sources, tonight, evidence.stays_found(:unexplained, trusted, book.marks))
 }
 

@@ -135,3 +135,22 @@ pub proof fn two_sources_add_up(one: Source, other: Source, room: Room, night: D
   claim if min(levels.0, levels.1) >= 27 { would_disturb([one, other], room, night) }
   claim if max(levels.0, levels.1) < 27 { not would_disturb([one, other], room, night) }
 }
+
+// Turning some sources up never lowers the level anywhere.
+pub proof fn louder_is_never_quieter(softer: [Source], louder: [Source], spot: Spot, night: Date) {
+  require softer.size == louder.size, softer.size <= max_sources
+  require every at, source in softer {
+    louder[at].loudness >= source.loudness
+      and identical(louder[at], Source { ..source, loudness: louder[at].loudness })
+  }
+
+  claim total_power(softer, spot, night) <= total_power(louder, spot, night)
+  claim level_at(softer, spot, night) <= level_at(louder, spot, night)
+
+  if softer.size > 0 {
+    louder_is_never_quieter(softer[1..], louder[1..], spot, night)
+    (before, after) = (softer[0].decibels_at(spot), louder[0].decibels_at(spot))
+    if 0 <= before < after { sound.louder_is_more_powerful(before, after) }
+    prove softer[0].power_at(spot, night) <= louder[0].power_at(spot, night)
+  }
+}
