@@ -96,7 +96,6 @@ pub fn fit(group: [Source], marks: Marks) -> Fitted {
     sources.push(Source { ..group[1], loudness: best.partner_loudness, is_measured: true })
   }
 
-  prove is_allowed(sources, group)
   proof a_trial_is_true(found, sources, group, marks)
   proof a_trial_is_true(found, group, group, marks)
   prove every tried: List<Source> {
@@ -205,7 +204,6 @@ fn count_by_loudness(stays: [Reach], partner_loudness: Loudness) -> List<Int> {
 
   var counts = List.filled(max_loudness + 1, 0)
   for done, reach in stays {
-    invariant counts.size == max_loudness + 1
     invariant every at in 0..=max_loudness {
       counts[at] == count_at(stays[..done], at, partner_loudness)
     }
@@ -214,15 +212,12 @@ fn count_by_loudness(stays: [Reach], partner_loudness: Loudness) -> List<Int> {
     if needed <= max_loudness { counts[needed] += 1 }
   }
 
-  prove counts[0] == count_within(stays, 0, partner_loudness)
   for loudness in 1..counts.size {
-    invariant counts.size == max_loudness + 1
     invariant every at in 0..loudness { counts[at] == count_within(stays, at, partner_loudness) }
     invariant every at in loudness..=max_loudness {
       counts[at] == count_at(stays, at, partner_loudness)
     }
 
-    proof one_step_louder(stays, loudness, partner_loudness)
     counts[loudness] += counts[loudness - 1]
   }
 
@@ -286,7 +281,6 @@ fn Survey.best_trial(self) -> Trial {
 
   var best = @best_beside(@partner_leeway.softest)
   for partner_loudness in @partner_leeway.softest + 1..=@partner_leeway.loudest {
-    invariant @allows(best)
     invariant every partner: Loudness {
       every other: Loudness {
         if @partner_leeway.softest <= partner < partner_loudness and @leeway.has(other) {

@@ -151,6 +151,5 @@ pub proof fn louder_is_never_quieter(softer: [Source], louder: [Source], spot: S
     louder_is_never_quieter(softer[1..], louder[1..], spot, night)
     (before, after) = (softer[0].decibels_at(spot), louder[0].decibels_at(spot))
     if 0 <= before < after { sound.louder_is_more_powerful(before, after) }
-    prove softer[0].power_at(spot, night) <= louder[0].power_at(spot, night)
   }
 }

@@ -87,12 +87,6 @@ spec fn partner_loudness_in(tried: [Source]) -> Loudness {
   if tried.size == 2 { tried[1].loudness } else { min_loudness }
 }
 
-proof fn one_step_louder(stays: [Reach], loudness: Int, partner_loudness: Loudness) {
-  claim count_within(stays, loudness, partner_loudness)
-    == count_within(stays, loudness - 1, partner_loudness)
-      + count_at(stays, loudness, partner_loudness)
-}
-
 proof fn the_table_adds_up_power(level: Int, partner_level: Int) {
   require level <= max_loudness, partner_level <= max_loudness
   claim (sound.power(level) + sound.power(partner_level) >= sound.power(disturbing_level))
@@ -109,13 +103,13 @@ proof fn reached_means_loud(stay: Stay, tried: [Source], group: [Source]) {
 
   spec (level, partner_level) =
     (tried[0].loudness - reach.loss, partner_loudness - reach.partner_loss)
+
+  // A source that's off, or too far away, has the total loss, and so no power.
   prove tried[0].power_at(stay.room.spot(), stay.night) == sound.power(level)
   prove if group.size == 2 {
     tried[1].power_at(stay.room.spot(), stay.night) == sound.power(partner_level)
   }
 
-  prove source.total_power(tried, stay.room.spot(), stay.night)
-    == sound.power(level) + sound.power(partner_level)
   the_table_adds_up_power(level, partner_level)
 }
 
@@ -146,6 +140,7 @@ proof fn a_trial_is_true(found: Survey, tried: [Source], group: [Source], marks:
   claim trial.tally == evidence.tally(tried, marks)
   claim trial.change == total_change(tried, group)
 
+  // One count is of the explained complaints, and the other of the false alarms.
   the_counts_agree(marks.entry_list(), :disturbed, tried, group)
   the_counts_agree(marks.entry_list(), :quiet, tried, group)
 }
