@@ -1,9 +1,11 @@
+import random
 import test_tabs { css, open_tab }
 import time { Date }
 import ./building { Building, max_bays, max_floors }
 import ./casebook { Casebook }
-import ./fixtures { pump_in, room }
-import ./source { max_sources }
+import ./evidence { Mark }
+import ./fixtures { pump_in, room, unmeasured }
+import ./source { max_sources, would_disturb }
 import ./steps { february, inn, open_case, open_inn, rooms_marked, tile }
 
 with test_tabs
@@ -44,4 +46,30 @@ test "the largest hotel works with every room painted" {
   expect tab.texts(css(".verdict :is(h2, .dial)")) == ["Pump 2901", "100% fit"]
   tab.click("All pairs")
   expect tab.has_text(css(".paging"), "of 435")
+  tab.click("Treat all as unmeasured")
+  expect tab.texts(css(".verdict :is(h2, .dial, .fitted)"))
+    == ["Pump 2901", "100% fit", "Pump 2901 fits best at 30 dB, which is its setting."]
+}
+
+// `stet profile site/src/app.tests --only culprit` times this stroke.
+test "a culprit that's 12 dB over its setting is named alone, among 12 sources and 300 rooms" {
+  set_time_limit(120s)
+  var book = Casebook("Plaza", Building { floors: 10, bays: 15 }), rng = random.new(1)
+  for number in [103, 127, 215, 306, 322, 411, 516, 629, 702, 819, 908, 1025] {
+    book.put_source(unmeasured(pump_in(number, 48)))
+  }
+
+  // One guest in 50 says the opposite of what the model would.
+  culprit = pump_in(516, 60)
+  for day in 15..=28 {
+    for guest in book.building.rooms() {
+      complains = would_disturb([culprit], guest, february(day)) != (rng.below(50) == 0)
+      book.paint(february(day), [guest], if complains { Mark.disturbed } else { :quiet })
+    }
+  }
+
+  tab = open_case(book)
+  tab.click(tile(101))
+  expect tab.texts(css(".verdict :is(h2, .fitted)"))
+    == ["Pump 516", "Pump 516 fits best at 60 dB, 12 dB over its setting."]
 }

@@ -108,10 +108,14 @@ fn model_is_loud(sources: [Source], day: Int, number: Int) -> Bool {
 }
 
 test "the ranking matches a plain model" (
-  pumps: [(Number, Soft, Day); 4],
+  pumps: [(Number, Soft, Day, Bool); 4],
   entries: List<(Day, Number, Mark)>,
 ) {
-  sources = pumps.map(((number, loudness, day)) => pump_in(number, loudness, off: [day]))
+  sources = pumps.map(((number, loudness, day, is_measured)) => Source {
+    ..pump_in(number, loudness, off: [day]),
+    is_measured,
+  })
+
   marks = painted(entries.map(((day, number, mark)) => (Int(day), Int(number), mark)))
   ranked = rank(sources, marks)
   expect ranked.size == 4 + 6

@@ -100,6 +100,7 @@ test "a pair that gains only 9 points is passed over, and the verdict says why" 
   ]
 
   for control in ["Change Ice machine", "Not measured", "Save source"] { tab.click(control) }
+  expect tab.is_visible("Treat all as unmeasured")
   expect rows(tab)
     == ["Pump + Ice machine with Pump at 48 dB 75%", "Ice machine 50%", "Pump at 55 dB 50%"]
   expect verdict(tab) == [
