@@ -28,6 +28,8 @@ If a source is changed or removed while its form is open, by an Undo or in anoth
 
 A resize erases the marks of rooms that have gone. A source whose floor or bay has gone moves to the nearest one, and stays there if the hotel grows again. Before you save, the dialog counts those marks and names those sources. It doesn't name one that only follows the roof, or an elevator or a pipe riser that stays in line with the same rooms.
 
+When the hotel is too wide for the window, buttons above it show which way there's more, and scroll there.
+
 A date that shows its month also shows its year, unless that's tonight's. **Back to tonight** appears whenever tonight isn't in the week on show.
 
 If the saved case can't be read, the page opens on the example, and the browser keeps that case's text. For as long as it does, **Save the unreadable case**, in the Hotel menu, downloads that text exactly. If this has happened more than once, it downloads a file for each, though the browser may ask first, and Chromium stops at ten.
@@ -42,7 +44,7 @@ If the saved case can't be read, the page opens on the example, and the browser 
 - **A night ends six hours after midnight.** It has its evening's date.
 - **A reload loses a half-filled form,** and a killed browser may lose its last minute of saves.
 - **A browser holds about 65,000 marks.** If it's full, the page keeps a warning in view, and the case can still be saved to a file.
-- **A stroke takes about 0.2 s** with 300 rooms painted for two weeks and 12 sources, and about 4 s with the largest hotel painted for a month and 30 sources. That's fast enough.
+- **A stroke takes about 0.3 s** with 300 rooms painted for two weeks and 12 unmeasured sources, or 0.5 s if every source can reach every room. With the largest hotel painted for a month and 30 sources, it takes about 4 s if they're measured, 6 s if they aren't, and 8 s if they can also reach every room.
 
 ## The model
 
@@ -74,15 +76,16 @@ The suggested loudness and the search for an unmarked source have the ranking's 
 |-|-|-|
 | Sound | A route loses just what the easiest chain of floors, walls, doors and corridor does. One source disturbs a room just when it's running and 30 dB arrives. Two disturb it if each brings 27 dB, and don't if both bring less. A room counts as disturbed just when its level reads 30 dB or more. | The size of each loss, the exact table from decibels to power, and other sums of sources. |
 | Fit | It follows the formula above. It's 0% just when nothing is explained, and 100% just when there are complaints, all are explained, and there's no false alarm. | |
+| Fitted loudness | Each candidate's loudnesses are allowed ones. No allowed combination fits better, and ties go as described above. Its figures are exactly those of sources measured at those loudnesses, and its fit is never worse than at the settings. A measured source stays at its setting. | That the rows, the verdict, the drawing, the readout, the loose ends and the search are given the fitted loudnesses. |
 | Ranking | It has each source and each pair of different sources once, and nothing else. The best fit is first, and ties go as described above. No candidate is above one that has no more sources, does better on explained complaints or on false alarms, and does no worse on the other. | The Singles and All pairs tabs. |
-| Shortlist and verdict | The shortlist is the ranking without the pairs that fit no better than one of their sources. There's a best explanation just when some candidate explains something, and it's the shortlist's top row. | The verdict's warnings, and following a pick. |
+| Shortlist and verdict | The shortlist is the ranking without the pairs that miss the rule above. There's a best explanation just when some candidate explains something, and it's the shortlist's top row. Nothing outranks it but a pair with an unmeasured source that's under 10 points better than some single source. | The verdict's warnings, its note on a pair that was passed over, and following a pick. |
 | Loose ends | The lists have just the unexplained complaints and just the false alarms, once each and newest first. Their sizes are the ranking's figures. | The order within a night, and the reasons given. |
 | Suggested loudness | No loudness fits better, and no softer one fits as well. | |
 | Unmarked source | It goes by the complaints and quiet rooms that are out of the candidate's earshot. No spot in the building fits those better, at any loudness. There's a guess just when a complaint is unexplained. | That the softest of several equally good spots is taken. |
-| Light sleepers | A room in the building is offered, once, just when it's under the waking level with all of tonight's sources running, has never had a complaint, isn't painted as occupied tonight, and isn't beside a complaint that the given suspects leave unexplained. If they fit under 50%, or no room is confirmed quiet, that's every complaint. Beside means next door, across the corridor, above or below. Most quiet nights come first, and then the lower level. | That the page gives the best explanation as the suspects, the panel's note when it's in doubt, and the last tie, by distance. |
-| Changes | Painting, clearing a night and ticking a source's night do that, and leave every other night, room and source alone. Saving or removing a source leaves the marks and the other sources alone, and one is refused only outside the building or past the 30th. Resizing keeps just the marks of the rooms that remain, and changes nothing about a source but its spot. A source on the roof stays on the roof, and otherwise moves only if its floor or bay has gone, to the nearest one. It counts as moved just when its bay changes, or its floor does and it's neither on the roof nor a shaft. Any other sounds just as it did if the old size is put back. | That the dialog names the sources that count as moved. |
-| A source's form | Whatever has happened to the case since it opened, Save and Remove touch no mark, and no source but one with the id, name, kind, spot and loudness that the form opened on, allowing for a resize. Save keeps that source's nights off, and stores the form's kind, loudness and spot, which moves with a resize. A source saved under its own name keeps it. Save is refused just when that source isn't there, or for a 31st. | That a name is trimmed, that a blank one is the kind's, and that the buttons go through these rules. |
-| Names | A source that's saved keeps the name that it asks for unless another has it, and otherwise gets the lowest free number. Numbering a file's twins changes only the later ones' names, and a case that has none is read back unchanged. | How names are compared and numbers written, which numbers a file's twins get, and the JSON text itself. |
+| Light sleepers | A room in the building is offered, once, just when it's under the waking level with all of tonight's sources running, has never had a complaint, isn't painted as occupied tonight, and isn't beside a complaint that the given suspects leave unexplained. If they fit under 50%, or no room is confirmed quiet, that's every complaint. Beside means next door, across the corridor, above or below. A suspect counts at the louder of its setting and the loudness that it's given, and any other source at its setting, so no room that's offered reads quieter than the settings make it. Most quiet nights come first, and then the lower level. | That the page gives the best explanation as the suspects, at its fitted loudnesses, the panel's note when it's in doubt, and the last tie, by distance. |
+| Changes | Painting, clearing a night and ticking a source's night do that, and leave every other night, room and source alone. Treating all as unmeasured changes just that tick, of every source. Saving or removing a source leaves the marks and the other sources alone, and one is refused only outside the building or past the 30th. Resizing keeps just the marks of the rooms that remain, and changes nothing about a source but its spot. A source on the roof stays on the roof, and otherwise moves only if its floor or bay has gone, to the nearest one. It counts as moved just when its bay changes, or its floor does and it's neither on the roof nor a shaft. Any other sounds just as it did if the old size is put back. | That the dialog names the sources that count as moved. |
+| A source's form | Whatever has happened to the case since it opened, Save and Remove touch no mark, and no source but one with the id, name, kind, spot, loudness and tick that the form opened on, allowing for a resize. Save keeps that source's nights off, and stores the form's kind, loudness, tick and spot, which moves with a resize. A source saved under its own name keeps it. Save is refused just when that source isn't there, or for a 31st. | That a name is trimmed, that a blank one is the kind's, that a new source starts unmeasured, and that the buttons go through these rules. |
+| Names | A source that's saved keeps the name that it asks for unless another has it, and otherwise gets the lowest free number. Numbering a file's twins changes only the later ones' names, and a case that has none is read back unchanged. | How names are compared and numbers written, which numbers a file's twins get, and the JSON text itself, including that an older case is read as measured. |
 | A case | No mark or source lies outside the building, and no two sources share an id or a name. An unused id is always found, without a panic. | That a removed source's id isn't given out again. It can be after an Undo, in another case, or if a file has used up the ids, which is why a form and a pick compare more than the id. |
 
 ## What's checked as it runs
@@ -93,12 +96,12 @@ The suggested loudness and the search for an unmarked source have the ranking's 
 
 ## How the rest is tested
 
-- Sound is compared with a slow step-by-step spread, and with floating-point decibels.
-- All that the page draws and does is only tested. Page tests read back the ranking, the lists and the drawing for a small case that was worked out separately (`steps.tests`). The night on show is compared with a model, through random swaps, edits and undos. The tests also cover interrupted strokes, undo, two tabs at once, forms that outlast what they were opened on, full storage, files, unreadable cases, extreme ids and dates, a phone's screen and the largest hotel.
+- Sound is compared with a slow step-by-step spread, and with floating-point decibels. Fitting is compared with a tally of every combination.
+- All that the page draws and does is only tested. Page tests read back the ranking, the lists and the drawing for two small cases that were worked out separately (`steps.tests`). The night on show is compared with a model, through random swaps, edits and undos. The tests also cover interrupted strokes, undo, two tabs at once, forms that outlast what they were opened on, full storage, files, unreadable cases, extreme ids and dates, a phone's screen, a hotel that's too wide and the largest hotel. No test limits a stroke's time, which was measured with `stet profile`.
 
 ## The code
 
-It's all in site/src. The rules have no vars or views: `building`, `sound`, `source`, `names`, `evidence`, `ranking`, `refuges`, `search`, `casebook` and `draft`. The lemmas for `search` are in `proofs/search`. The main state is in `store`, `clock`, `calendar`, `inquiry`, `painting` and `drafting`, and `app` puts the views together.
+It's all in site/src. The rules have no vars or views: `building`, `sound`, `source`, `names`, `evidence`, `fitting`, `ranking`, `refuges`, `search`, `casebook` and `draft`. The lemmas for `fitting` and `search` are in `proofs/`. The main state is in `store`, `clock`, `calendar`, `inquiry`, `painting` and `drafting`, and `app` puts the views together.
 
 The page uses Stet's look, data tables, tabs, menus, dialogs, toasts, tooltips, shortcuts, file button, icons and undo. It leaves out three parts that might seem to fit:
 
