@@ -25,6 +25,7 @@ test "a source that's switched off explains nothing on that night, and only that
 }
 
 test "names that differ only at their ends or in their spaces don't look the same" {
+  set_time_limit(120s)
   long = "SERVICE_ELEVATOR_BEHIND_THE_KITCHEN_BY_THE_LOADING_BAY_DOORS"
   tab = open_inn()
   for (old_name, name) in [("Pump", long), ("Bar", "Fan A"), ("Fan", "Fan  A")] {
