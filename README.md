@@ -18,6 +18,8 @@ It opens on an example. **Start your own** gives you a blank hotel.
 3. Read the ranking. Pick any row to see its sound in the building, and the complaints that it leaves unexplained. **Where else could it come from?** searches the hotel for a source that nobody has marked.
 4. Give light sleepers the rooms on the key tags.
 
+**Rest slept well**, by each guest floor's name, paints that floor's unpainted rooms quiet for the night on show, and says how many it marked. Complaints stay as they are, and so do empty rooms, which had no guest to ask. So paint both first. A press works with any brush, and is one step to undo. The button is disabled when the floor has no unpainted room, and while a source's form is open. Tab reaches it, and a press leaves the focus on the floor's name.
+
 Every new source starts as not measured. Those in the example, and in files and saved cases from before there was a tick, are measured. While any is measured, the ranking offers **Treat all as unmeasured**, which is one step to undo.
 
 Each row of the ranking gives its unmeasured sources' fitted loudnesses, and the verdict adds how far each is from its setting. The drawing, the readout, the loose ends and the search go by those of the candidate on show. The list of sources, and a form's preview and suggestion, go by the settings, which fitting never changes.
@@ -40,6 +42,7 @@ If the saved case can't be read, the page opens on the example, and the browser 
 
 - **A source is on unless it's unticked.** That's the safe choice for tonight's advice, but a forgotten night off can give a source credit or blame that it hasn't earned.
 - **There are no bookings, so an unpainted room counts as free tonight.** A room is only taken to be occupied if it's painted quiet or disturbed tonight.
+- **Rest slept well takes an unpainted room to have had a guest.** A room that nobody slept in has to be painted empty, or it becomes evidence of quiet. Pressed for tonight, it leaves no room on that floor for light sleepers but the empty ones.
 - **A complaint never expires.** It keeps its room from light sleepers until it's erased.
 - **A night ends six hours after midnight.** It has its evening's date.
 - **A reload loses a half-filled form,** and a killed browser may lose its last minute of saves.
