@@ -1,7 +1,7 @@
 // Everything that the team has recorded about one hotel, and the changes that they can make to it.
 import json { Json }
 import time { Date }
-import ./building { Building, Room }
+import ./building { Building, Floor, Room }
 import ./evidence { Mark, Marks, Stay }
 import ./names
 import ./source { Source, max_sources }
@@ -107,6 +107,39 @@ fn Casebook.set_mark(edit self, stay: Stay, mark: Mark?) {
   }
 
   if mark is some(paint) { @marks[stay] = paint } else { @marks.swap_remove(stay) }
+}
+
+pub fn Casebook.unpainted_rooms(self, night: Date, floor: Floor) -> List<Room> {
+  claim every room: Room {
+    result.has(room)
+      == (@building.has_room(room) and room.floor == floor and not @marks.has(Stay { night, room }))
+  }
+
+  @building.rooms().filter(room => room.floor == floor and not @marks.has(Stay { night, room }))
+}
+
+// Records that the rest of a floor's guests heard nothing, and returns how many rooms that changed.
+pub fn Casebook.mark_rest_quiet(edit self, night: Date, floor: Floor) -> Int {
+  claim every stay: Stay {
+    if stay.night == night and stay.room.floor == floor and @building.has_room(stay.room) {
+      @marks.get(stay) == ((old @marks).get(stay) else Mark.quiet)
+    } else {
+      @marks.get(stay) == (old @marks).get(stay)
+    }
+  }
+
+  // No complaint is lost, and no empty room becomes evidence of quiet.
+  claim every stay, mark in old @marks { @marks.get(stay) == mark }
+
+  claim result == @building.rooms().count(room => {
+    @marks.get(Stay { night, room }) != (old @marks).get(Stay { night, room })
+  })
+
+  claim identical(self, Casebook { ..old self, marks: @marks })
+
+  rooms = @unpainted_rooms(night, floor)
+  @paint(night, rooms, :quiet)
+  rooms.size
 }
 
 pub fn Casebook.clear_night(edit self, night: Date) {

@@ -19,6 +19,21 @@ test "a room has one mark a night, which can be painted over or erased" {
   expect book.marks == painted([(1, 101, :empty)])
 }
 
+test "the rest of a floor is marked quiet, but not its complaints or its empty rooms" {
+  var book = inn()
+  book.paint(march(1), [room(102)], :empty)
+  book.paint(march(1), [room(103)], :quiet)
+  book.paint(march(2), [room(104)], :disturbed)
+  var by_hand = copy book
+  by_hand.paint(march(1), [104, 105, 106, 107, 108].map(room), :quiet)
+  expect book.mark_rest_quiet(march(1), 1) == 5
+  expect book == by_hand
+
+  // Nothing is left on that floor, and the inn has no fourth.
+  expect book.mark_rest_quiet(march(1), each(1, 4)) == 0
+  expect book == by_hand
+}
+
 test "a source is switched for one night at a time" {
   var book = inn()
   book.set_active(307, march(1), false)
