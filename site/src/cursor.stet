@@ -1,4 +1,4 @@
-// The hotel is one stop for the Tab key, and the arrow keys move among its rooms.
+// The hotel's rooms are one stop for the Tab key, and the arrow keys move among them.
 import ./building { Bay, Floor, Room }
 import ./store
 

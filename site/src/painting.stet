@@ -1,6 +1,7 @@
 // The brush, and the stroke that's being made with it. A stroke is saved when the pointer lifts.
 import time { Date }
-import ./building { Room }
+import widgets/toasts
+import ./building { Floor, Room }
 import ./calendar
 import ./evidence { Mark, Stay }
 import ./store
@@ -49,6 +50,13 @@ pub fn cancel() { @stroke = none }
 pub fn dab(room: Room) {
   (night, mark) = (calendar.night, @brush.mark)
   store.change(book => book.paint(night, [room], mark))
+}
+
+// The rooms are chosen as the change is saved, since another tab may have just painted some.
+pub fn mark_rest_quiet(floor: Floor) {
+  night = calendar.night
+  marked = store.change(book => book.mark_rest_quiet(night, floor))
+  toasts.show("Marked {marked.with_noun("room", "rooms")} quiet on floor {floor}.")
 }
 
 // The pointer may lift anywhere, and not just over a room.

@@ -44,12 +44,13 @@ pub fn unreadable_texts() -> List<Text> {
   texts.keys()
 }
 
-// Saves a change, as one step to undo.
-pub fn change<E>(make_change: pure fn(edit Casebook) fails E) fails E {
+// Saves a change, as one step to undo, and returns its result.
+pub fn change<R: Owned, E>(make_change: pure fn(edit Casebook) -> R fails E) -> R fails E {
   @slot.read_again()
   before = current_version()
-  @slot.change(make_change)
+  outcome = @slot.change(make_change)
   if @book != before.book { @history.record(before) }
+  outcome
 }
 
 pub fn swap_case(other: Casebook) {

@@ -1,16 +1,35 @@
 .tower {
   display: grid;
   gap: var(--storey-gap);
-  min-width: calc(var(--bays) * 3.1rem + 5.5rem);
-  max-width: calc(var(--bays) * 7rem + 5.5rem);
+  min-width: calc(var(--bays) * 3.1rem + var(--heading-width));
+  max-width: calc(var(--bays) * 7rem + var(--heading-width));
   margin-inline: auto;
   user-select: none;
+  --heading-width: 7rem;
   --storey-gap: 15px;
   --lean: 28deg;
 }
 
-.storey { display: grid; grid-template-columns: 5.5rem 1fr; align-items: center; }
+.storey { display: grid; grid-template-columns: var(--heading-width) 1fr; align-items: center; }
+
+/* The padding leaves room for the slab to lean. */
+.heading { display: flex; flex-direction: column; align-items: start; gap: 2px; padding-right: 1.25rem; }
 .level-name { font-size: 0.75rem; color: var(--muted-foreground); }
+
+.rest {
+  min-height: 24px;
+  padding: 0 0.4rem;
+  border: 1px solid #ffffff26;
+  border-radius: 12px;
+  color: #aab4d8;
+  font-size: 0.6875rem;
+}
+
+.rest:enabled:hover { background: #ffffff1a; color: white; }
+
+/* The scroller would clip a ring that's drawn outside these. */
+.rest:focus-visible { outline: 2px solid white; outline-offset: -2px; }
+.level-name:focus-visible { color: white; text-decoration: underline 2px; text-underline-offset: 2px; }
 
 /* A slab leans to look as if it's seen from above. What stands on it leans back, to stay upright. */
 .slab {
@@ -126,6 +145,8 @@
 @media (max-width: 44rem) {
   .tower { min-width: calc(var(--bays) * 1.9rem); --lean: 0deg; --storey-gap: 10px; }
   .storey { grid-template-columns: 1fr; }
+  .heading { flex-direction: row; align-items: center; gap: 0.5rem; }
+  .rest { margin-block: 2px 5px; }
   .slab { grid-template-rows: 34px 16px 34px; }
   .marker.shaft::after { content: none; }
   .tag { flex-direction: column; gap: 0; padding: 2px; border-radius: 5px; font-size: 10px; line-height: 12px; }

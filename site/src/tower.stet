@@ -1,5 +1,5 @@
 // The hotel as a stack of floor plans, with one night's marks and one candidate's sound on them.
-import ./building { Level, Room, Row, Spot, basement, ground }
+import ./building { Floor, Level, Room, Row, Spot, basement }
 import ./calendar
 import ./cursor
 import ./drafting
@@ -28,14 +28,40 @@ pub view Tower() {
 }
 
 view Storey(level: Level) {
-  <div class="storey" class.service={level <= ground or level == @building.roof()}>
-    <span class="level-name">{@building.level_name(level)}</span>
+  live guest_floor = if level == @building.roof() { none } else { Floor.of(level) }
+
+  <div class="storey" class.service={@guest_floor is none}>
+    <div class="heading">
+      if @guest_floor is some(floor) {
+        <FloorHeading floor={floor}/>
+      } else {
+        <span class="level-name">{@building.level_name(level)}</span>
+      }
+    </div>
     <div class="slab">
       for row in Row.all {
         for bay in 1..=@building.bays { <Cell spot={Spot { level, bay, row }}/> }
       }
     </div>
   </div>
+}
+
+// A press disables the button, so the name takes the focus. A room would be painted by a second
+// Enter, or by one that's held down.
+view FloorHeading(floor: Floor) {
+  <span class="level-name" id="floor-{floor}" tabindex="-1">{@building.level_name(floor)}</span>
+  <button
+    type="button"
+    class="plain rest"
+    aria-label="Rest slept well on floor {floor}"
+    disabled={drafting.is_open or store.book.unpainted_rooms(calendar.night, floor).is_empty()}
+    on.click={
+      painting.mark_rest_quiet(floor)
+      Window.focus("floor-{floor}")
+    }
+  >
+    "Rest slept well"
+  </button>
 }
 
 // A click places the draft, if there is one. The keyboard does that with the form's fields.
