@@ -22,7 +22,9 @@ pub view Help() {
       </div>
       <Method/>
       <h3>"Keys"</h3>
-      <p>"The arrows move among the rooms, and Enter paints one."</p>
+      <p>
+        "The arrows move among the rooms, and Enter paints one. Tab reaches each floor's “Rest slept well”."
+      </p>
       <shortcuts.Sheet commands={keys.commands}/>
     </dialog.Sheet>
   }
@@ -33,6 +35,10 @@ view Method() {
   <p>
     "Paint the rooms that were disturbed, and those whose guests told you that they heard nothing. "
     "An empty or unpainted room is never evidence of quiet."
+  </p>
+  <p>
+    "After a floor's morning round, paint its complaints and its empty rooms, and press “Rest slept well” by its name. "
+    "That marks its unpainted rooms quiet for the night on show, and is one step to undo."
   </p>
   <h3>"2. Mark the sources"</h3>
   <p>

@@ -166,3 +166,9 @@ test "each button can be pressed, and covers nothing, on a desk or a phone" {
   for floor in reverse 1..=3 { tab.click(button(floor)) }
   expect tab.count(css(".room[data-mark=quiet]")) == 32
 }
+
+test "the help says what to paint before a press" {
+  tab = open_inn()
+  tab.click("How it works")
+  expect tab.has_text(css("dialog"), "its empty rooms, and press “Rest slept well”")
+}
