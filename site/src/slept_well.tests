@@ -1,6 +1,7 @@
 // The button that records a floor's morning round.
 import json
 import test_tabs { BrowserTab, css }
+import ./building { Building, max_bays, max_floors }
 import ./fixtures { room }
 import ./steps { annex, february, inn, open_case, open_inn, rooms_marked, tile }
 
@@ -165,6 +166,19 @@ test "each button can be pressed, and covers nothing, on a desk or a phone" {
 
   for floor in reverse 1..=3 { tab.click(button(floor)) }
   expect tab.count(css(".room[data-mark=quiet]")) == 32
+}
+
+test "a press reaches the rooms that are out of sight in the largest hotel" {
+  set_time_limit(120s)
+  var book = inn()
+  book.rebuild(Building { floors: max_floors, bays: max_bays })
+  book.paint(february(28), [room(3039)], :disturbed)
+  tab = open_case(book)
+  tab.resize(390, 800)
+  tab.click(button(30))
+  expect tab.is_visible("Marked 39 rooms quiet on floor 30.")
+  expect rooms_marked(tab, :disturbed) == "101 102 111 212 3039"
+  expect tab.attribute(tile(3040), "data-mark") == "quiet"
 }
 
 test "the help says what to paint before a press" {
