@@ -47,7 +47,7 @@ If the saved case can't be read, the page opens on the example, and the browser 
 - **A night ends six hours after midnight.** It has its evening's date.
 - **A reload loses a half-filled form,** and a killed browser may lose its last minute of saves.
 - **A browser holds about 65,000 marks.** If it's full, the page keeps a warning in view, and the case can still be saved to a file.
-- **A stroke takes about 0.3 s** with 300 rooms painted for two weeks and 12 unmeasured sources, or 0.5 s if every source can reach every room. With the largest hotel painted for a month and 30 sources, it takes about 4 s if they're measured, 6 s if they aren't, and 8 s if they can also reach every room.
+- **A stroke takes about 0.3 s** with 300 rooms painted for two weeks and 12 unmeasured sources, or 0.5 s if every source can reach every room. With the largest hotel painted for a month and 30 sources, it takes about 4 s if they're measured, 6 s if they aren't, and 8 s if they can also reach every room. A press of **Rest slept well** takes about as long as a stroke.
 
 ## The model
 
@@ -87,6 +87,7 @@ The suggested loudness and the search for an unmarked source have the ranking's 
 | Unmarked source | It goes by the complaints and quiet rooms that are out of the candidate's earshot. No spot in the building fits those better, at any loudness. There's a guess just when a complaint is unexplained. | That the softest of several equally good spots is taken. |
 | Light sleepers | A room in the building is offered, once, just when it's under the waking level with all of tonight's sources running, has never had a complaint, isn't painted as occupied tonight, and isn't beside a complaint that the given suspects leave unexplained. If they fit under 50%, or no room is confirmed quiet, that's every complaint. Beside means next door, across the corridor, above or below. A suspect counts at the louder of its setting and the loudness that it's given, and any other source at its setting, so no room that's offered reads quieter than the settings make it. Most quiet nights come first, and then the lower level. | That the page gives the best explanation as the suspects, at its fitted loudnesses, the panel's note when it's in doubt, and the last tie, by distance. |
 | Changes | Painting, clearing a night and ticking a source's night do that, and leave every other night, room and source alone. Treating all as unmeasured changes just that tick, of every source. Saving or removing a source leaves the marks and the other sources alone, and one is refused only outside the building or past the 30th. Resizing keeps just the marks of the rooms that remain, and changes nothing about a source but its spot. A source on the roof stays on the roof, and otherwise moves only if its floor or bay has gone, to the nearest one. It counts as moved just when its bay changes, or its floor does and it's neither on the roof nor a shaft. Any other sounds just as it did if the old size is put back. | That the dialog names the sources that count as moved. |
+| Rest slept well | It makes quiet just that floor's unpainted rooms, on that night, and changes nothing else in the case. So no complaint is lost, and no empty room becomes quiet. Its count is the number of rooms that changed. | That the button gives its own floor and the night on show, and works on the newest saved case. That one Undo puts every room back. When it's disabled, its message, the focus and the layout. |
 | A source's form | Whatever has happened to the case since it opened, Save and Remove touch no mark, and no source but one with the id, name, kind, spot, loudness and tick that the form opened on, allowing for a resize. Save keeps that source's nights off, and stores the form's kind, loudness, tick and spot, which moves with a resize. A source saved under its own name keeps it. Save is refused just when that source isn't there, or for a 31st. | That a name is trimmed, that a blank one is the kind's, that a new source starts unmeasured, and that the buttons go through these rules. |
 | Names | A source that's saved keeps the name that it asks for unless another has it, and otherwise gets the lowest free number. Numbering a file's twins changes only the later ones' names, and a case that has none is read back unchanged. | How names are compared and numbers written, which numbers a file's twins get, and the JSON text itself, including that an older case is read as measured. |
 | A case | No mark or source lies outside the building, and no two sources share an id or a name. An unused id is always found, without a panic. | That a removed source's id isn't given out again. It can be after an Undo, in another case, or if a file has used up the ids, which is why a form and a pick compare more than the id. |
