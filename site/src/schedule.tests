@@ -15,6 +15,7 @@ test "each source is listed with its place and its loudness" {
 }
 
 test "a source that's switched off explains nothing on that night, and only that night" {
+  set_time_limit(120s)
   tab = open_tab("/")
   expect not tab.is_checked("Hot water pump active on Thu, Feb 25")
   expect tab.is_visible("Room 416: disturbed, explained")

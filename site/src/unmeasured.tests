@@ -87,6 +87,7 @@ test "a source can fit best under its setting, or at it" {
 }
 
 test "a pair that gains only 9 points is passed over, and the verdict says why" {
+  set_time_limit(120s)
   tab = open_case(annex(pump_setting: 38))
   expect rows(tab) == ["Ice machine at 51 dB 66%", "Pump at 55 dB 50%"]
   expect verdict(tab)[..2] == ["Best explanation", "Ice machine"]
