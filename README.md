@@ -65,32 +65,39 @@ Its figures are plausible round numbers, and weren't measured in a building. Tak
 
 ## What's proved
 
-These hold for every case that the page can hold, whenever the function returns. They're about the rules' files, and stop where a view calls them.
+The proofs hold for every case that the page can hold. They share these limits:
+
+- They cover the rules, and not the page. That the page gives each rule the right things, and shows its answer, is only tested.
+- They know only what has been entered. A room is empty only if it's painted empty, and a source is off only if it's unticked.
+- They go by the model's sound. The size of each loss, the table from decibels to power, and the sum of three or more sources are only tested. The light sleepers' levels depend on that sum.
+- They don't rule out the page crashing or hanging before it answers.
 
 The brief's three rules:
 
-- **An empty room is never evidence of quiet.** It's in none of the counts that make up a fit, and a room's quiet nights are just those painted quiet (`evidence.stet`, `refuges.stet`).
+- **An empty room is never evidence of quiet.** A room that's painted empty is in none of the counts that make up a fit, and a room's quiet nights are just those painted quiet (`evidence.stet`, `refuges.stet`).
 - **A source can't explain a complaint on a night when it was off.** Nor does it help its partner in a pair to explain one (`source.stet`, `evidence.stet`).
 - **For every candidate, explained and unexplained complaints add up to the total painted** (`ranking.stet`).
 
-The suggested loudness and the search for an unmarked source have the ranking's own counts, so they keep these rules too (`search.stet`). The search's total is the complaints that the candidate on show leaves unexplained.
+The suggested loudness and the search for an unmarked source keep these rules too (`search.stet`). The search counts only the complaints that the candidate on show leaves unexplained.
 
 | | Proved | Only tested |
 |-|-|-|
-| Sound | A route loses just what the easiest chain of floors, walls, doors and corridor does. One source disturbs a room just when it's running and 30 dB arrives. Two disturb it if each brings 27 dB, and don't if both bring less. A room counts as disturbed just when its level reads 30 dB or more. | The size of each loss, the exact table from decibels to power, and other sums of sources. |
+| Sound | Sound takes the route that loses least. One source disturbs a room just when it's running and 30 dB arrives. Two disturb it if each brings 27 dB, and don't if both bring less. A room counts as disturbed just when its level reads 30 dB or more. | |
 | Fit | It follows the formula above. It's 0% just when nothing is explained, and 100% just when there are complaints, all are explained, and there's no false alarm. | |
-| Fitted loudness | Each candidate's loudnesses are allowed ones. No allowed combination fits better, and ties go as described above. Its figures are exactly those of sources measured at those loudnesses, and its fit is never worse than at the settings. A measured source stays at its setting. | That the rows, the verdict, the drawing, the readout, the loose ends and the search are given the fitted loudnesses. |
-| Ranking | It has each source and each pair of different sources once, and nothing else. The best fit is first, and ties go as described above. No candidate is above one that has no more sources, does better on explained complaints or on false alarms, and does no worse on the other. | The Singles and All pairs tabs. |
-| Shortlist and verdict | The shortlist is the ranking without the pairs that miss the rule above. There's a best explanation just when some candidate explains something, and it's the shortlist's top row. Nothing outranks it but a pair with an unmeasured source that's under 10 points better than some single source. | The verdict's warnings, its note on a pair that was passed over, and following a pick. |
+| Fitted loudness | Each candidate is ranked at the loudnesses that fit it best, of those that the model allows, and ties go as described above. Its figures are exactly those of sources measured at those loudnesses, and its fit is never worse than at the settings. Fitting leaves a measured source at its setting. | That the rows, the verdict, the drawing, the readout, the loose ends and the search use the fitted loudnesses. |
+| Ranking | It has each source and each pair once, and nothing else. The best fit is first, and ties go as described above. If one candidate beats another on explained complaints or on false alarms, and loses on neither, it ranks higher. That's not promised for a pair against a single source. | The Singles and All pairs tabs. |
+| Shortlist and verdict | The shortlist is the ranking without the pairs that miss the rule above. Its top row is the best explanation, unless no candidate explains anything. Only a pair with an unmeasured source can be passed over, and only if it gains under 10 points on the best single source. | The verdict's warnings, its note on a pair that was passed over, and following a pick. |
 | Loose ends | The lists have just the unexplained complaints and just the false alarms, once each and newest first. Their sizes are the ranking's figures. | The order within a night, and the reasons given. |
-| Suggested loudness | No loudness fits better, and no softer one fits as well. | |
-| Unmarked source | It goes by the complaints and quiet rooms that are out of the candidate's earshot. No spot in the building fits those better, at any loudness. There's a guess just when a complaint is unexplained. | That the softest of several equally good spots is taken. |
-| Light sleepers | A room in the building is offered, once, just when it's under the waking level with all of tonight's sources running, has never had a complaint, isn't painted as occupied tonight, and isn't beside a complaint that the given suspects leave unexplained. If they fit under 50%, or no room is confirmed quiet, that's every complaint. Beside means next door, across the corridor, above or below. A suspect counts at the louder of its setting and the loudness that it's given, and any other source at its setting, so no room that's offered reads quieter than the settings make it. Most quiet nights come first, and then the lower level. | That the page gives the best explanation as the suspects, at its fitted loudnesses, the panel's note when it's in doubt, and the last tie, by distance. |
-| Changes | Painting, clearing a night and ticking a source's night do that, and leave every other night, room and source alone. Treating all as unmeasured changes just that tick, of every source. Saving or removing a source leaves the marks and the other sources alone, and one is refused only outside the building or past the 30th. Resizing keeps just the marks of the rooms that remain, and changes nothing about a source but its spot. A source on the roof stays on the roof, and otherwise moves only if its floor or bay has gone, to the nearest one. It counts as moved just when its bay changes, or its floor does and it's neither on the roof nor a shaft. Any other sounds just as it did if the old size is put back. | That the dialog names the sources that count as moved. |
-| Rest slept well | It makes quiet just that floor's unpainted rooms, on that night, and changes nothing else in the case. So no complaint is lost, and no empty room becomes quiet. Its count is the number of rooms that changed. | That the button gives its own floor and the night on show, and works on the newest saved case. That one Undo puts every room back. When it's disabled, its message, the focus and the layout. |
-| A source's form | Whatever has happened to the case since it opened, Save and Remove touch no mark, and no source but one with the id, name, kind, spot, loudness and tick that the form opened on, allowing for a resize. Save keeps that source's nights off, and stores the form's kind, loudness, tick and spot, which moves with a resize. A source saved under its own name keeps it. Save is refused just when that source isn't there, or for a 31st. | That a name is trimmed, that a blank one is the kind's, that a new source starts unmeasured, and that the buttons go through these rules. |
-| Names | A source that's saved keeps the name that it asks for unless another has it, and otherwise gets the lowest free number. Numbering a file's twins changes only the later ones' names, and a case that has none is read back unchanged. | How names are compared and numbers written, which numbers a file's twins get, and the JSON text itself, including that an older case is read as measured. |
-| A case | No mark or source lies outside the building, and no two sources share an id or a name. An unused id is always found, without a panic. | That a removed source's id isn't given out again. It can be after an Undo, in another case, or if a file has used up the ids, which is why a form and a pick compare more than the id. |
+| Suggested loudness | For that source on its own, no loudness fits better, and no softer one fits as well. | |
+| Unmarked source | There's a guess just when a complaint is unexplained. It goes by the complaints and quiet rooms that are out of the candidate's earshot. No other spot or loudness fits those better, for a source that runs every night on one level. An elevator, a pipe riser or a source with nights off isn't tried, and may fit far better. | That the softest of several equally good spots is taken. |
+| Light sleepers: which rooms | A room is offered just when it's under 25 dB with all of tonight's sources running, has never had a complaint, isn't painted as occupied tonight, and isn't beside an unexplained complaint. Beside means next door, across the corridor, above or below. Every complaint counts as unexplained if the best explanation fits under 50%, or no room is confirmed quiet. | That the advice is given the best explanation, at its fitted loudnesses. The panel's note when it's in doubt. |
+| Light sleepers: levels and order | A source in the best explanation counts at the louder of its setting and its fitted loudness, so no room reads quieter than the settings make it. Any other counts at its setting, even one that fits just as well when it's louder. Each room is listed once. Most quiet nights come first, and then the lower level. | The last tie, by distance. |
+| Changes | Painting, clearing a night and ticking a source's night do that, and change nothing else. Treating all as unmeasured changes just that tick, of every source. Saving or removing a source leaves the marks and the other sources alone. A source is refused only if it's outside the building, or would be the 31st. | Undo and Redo, and keeping the case in the browser or in a file. |
+| Resizing | It keeps just the marks of the rooms that remain, and changes nothing about a source but its spot. A source on the roof stays on the roof. Otherwise a source moves only if its floor or bay has gone, to the nearest one. That counts as a move, unless it's only following the roof, or is an elevator or a pipe riser that stays in its bay. A source that doesn't count as moved sounds as it did if the old size is put back. | That the dialog names the sources that count as moved. |
+| Rest slept well | It makes quiet just that floor's unpainted rooms, on that night, and changes nothing else. So no complaint is lost, and a room that's painted empty stays empty. A vacant room that nobody painted does become quiet. Its count is the number of rooms that changed. | That the button gives its own floor and the night on show, and works on the newest saved case. That one Undo puts every room back. When it's disabled, its message, the focus and the layout. |
+| A source's form | Save and Remove touch no mark, and no source but the one that the form opened on. They're refused if that source has gone or changed since, other than by a resize or in its nights off. Otherwise Save is refused only for a 31st source. It stores the kind, spot, loudness and "Not measured" that the form holds, and keeps the nights off. A source saved under its own name keeps it. | That a new name is the one typed, trimmed, or the kind's if it's blank. That a new source starts unmeasured. Nothing is proved of the fields themselves, and choosing a kind can change a measured loudness (see REVIEWS.md). |
+| Names | A source keeps the name that it's saved under unless another has it, and otherwise gets the lowest free number. If a file's sources share a name, only the later ones are renamed. Otherwise a case is read back unchanged. | How names are compared and numbers written, which numbers a file's twins get, and the JSON text itself, including that an older case is read as measured. |
+| A case | No mark or source lies outside the building, and no two sources share a name or an id, which is the number that the page knows a source by. A new source can always be given an unused id. | That a removed source's id isn't given out again. It can be after an Undo, in another case, or if a file has used up the ids, which is why a form and a pick compare more than the id. |
 
 ## What's checked as it runs
 
