@@ -37,3 +37,30 @@ These follow the rules as they're written, or are small, but could hurt a user.
 - **An unreadable case that takes over half of the browser's storage stops all saving.** With 3.3 MB of such text, a good file opens but isn't saved, and a reload brings back the example. The page warns of this, but has no way to discard the old text.
 - **Two sources in one room cover it.** Two elevators on the street side, which is where a new source starts, hide that room's number on every floor of a phone's drawing. A click on the room's middle opens a source's form and paints nothing, on a desk too.
 - **A very quick drag skips rooms.** In the largest hotel, a drag over ten rooms in 0.25 s missed two, and one in 0.5 s missed none. Rest slept well would then make the missed rooms quiet.
+
+## January 8, 2027, of eda9482
+
+I looked where the review above didn't, with the built page in Chromium, and found one more bug. It isn't in a proved rule. The code hasn't changed since that review, so its two bugs stand.
+
+- **Touch:** flicks, drags, two fingers and a wide fingertip. These were Chromium's emulated touches, and not a real phone's.
+- **Stale views:** 3,000 random actions, with resizes and Undos under an open form. After every 30, the page matched a freshly opened tab. All 102 saves stored the kind, spot, loudness and tick that the form showed.
+- **The browser:** going Back, and waking a frozen tab, after another tab had saved. Also blocked storage, five locales, time zones on both sides of the date line, and the mornings when the clocks change. Nothing was lost without a warning.
+- **Input:** clicks and taps while the page is busy, shortcuts with nothing focused, Escape in a menu or a list, odd numbers for the hotel's size, and sorting the ranking. All held.
+- **Long cases:** up to 1,500 nights, and up to 216,000 marks. Each file was opened, and saved back unchanged. With the most marks, a stroke took 7 s and a search 22 s.
+
+### Bugs
+
+**3. Touching the screen to stop a scroll paints the room under the finger, and can wipe out a complaint.**
+
+- **Input:** On a touch screen of 390 × 800, open the example and choose Quiet. Flick the hotel upward, by 100 pixels in 70 ms. About 0.1 s after letting go, while the page is still gliding, touch it and lift to stop it. A touch about 280 pixels from the top, in line with 416, lands on 515, though that varies with the glide.
+- **Right:** The page stops, and no mark changes. That's how people stop a scroll on a phone, and the room was only passing under the finger. Chromium doesn't count that touch as a click, and the same touch on "Rest slept well" doesn't press it.
+- **Seen:** 515's complaint is saved as quiet, with no message, and the verdict counts 33 complaints in place of 34. That happened each of the six times that the touch landed on 515. Undo brings it back, if the person notices.
+- **Also:** With Disturbed, the brush that the page opens with, it saves a complaint that nobody made, which keeps that room from light sleepers until it's erased. Sideways scrolls do it too. In a blank hotel of 3 floors with 20 rooms a side, stopping a flick along floor 3 put a complaint in 322 or 324, five times out of five.
+
+### For the owner to decide
+
+- **Saving the page's own guess frees the rooms beside a complaint.** Take 2 floors with 6 rooms a side and no sources, with 105 disturbed, and 103 and 212 quiet, last night. Light sleepers are kept out of 103, 106, 107 and 205. Press "Where else could it come from?", and save. The guess is a 30 dB source inside 105 itself, which fits 100%. All four rooms are now offered, 103 in second place, and only the form ever said that it was a guess. Should a guess count before someone has looked?
+- **A third source can't join the best pair.** In the example, save the guess for 218. It's still listed as unexplained and "Out of earshot", and the button goes on to offer another guess, which is saved as "Unknown source 2". Nothing says that the first one covers it.
+- **A loose end's button leaves the next key ready to paint.** In the example, choose Quiet, reach 218 under "Unexplained complaints", and press Enter twice. Or click it, and press Space to scroll. The focus has moved to the room, so the complaint is saved as quiet, and 118, 217 and 220 are offered to light sleepers. Both keys do paint a focused room, but a cure for bug 2 that's only about pointers would miss this.
+- **A finger can't drag to paint, though the page says "Click or drag".** At 1024 × 768, with the whole hotel in view, a drag from 202 to 214 painted nothing. When two taps overlap, only the second paints. The page also says to point at a room for its sound, and a tap to do that paints it.
+- **High contrast hides the sound.** With forced colors, loud and silent rooms look alike, and so do the key's two swatches. In the light theme, the chosen night's name is invisible, and the chosen row of the ranking can hardly be read.
