@@ -1,0 +1,103 @@
+#!/usr/bin/env node
+// Touching a page to stop its glide paints nothing. A page test's finger can't start a glide.
+import assert from "node:assert/strict"
+import { setTimeout as sleep } from "node:timers/promises"
+import { withTab } from "./chromium.mjs"
+
+await withTab(async ({ send, run, visit }) => {
+  await send("Emulation.setDeviceMetricsOverride", { width: 390, height: 800, deviceScaleFactor: 1, mobile: true })
+  await send("Emulation.setTouchEmulationEnabled", { enabled: true })
+
+  const touch = (type, point, timestamp) =>
+    send("Input.dispatchTouchEvent", { type, touchPoints: point ? [point] : [], timestamp })
+  const tap = point => Promise.all([touch("touchStart", point), touch("touchEnd")])
+  const saved = () => run(() => localStorage.casebook)
+  const sum = () => run(() => document.querySelector(".sum").textContent)
+  const scrolled = () => run(() => scrollY + document.querySelector(".scroller").scrollLeft)
+
+  const middleOf = selector => run(selector => {
+    const box = document.querySelector(selector).getBoundingClientRect()
+    return { x: box.x + box.width / 2, y: box.y + box.height / 2 }
+  }, selector)
+
+  const press = label => run(label => {
+    [...document.querySelectorAll("button")].find(it => it.textContent === label).click()
+  }, label)
+
+  async function comeToRest() {
+    let before
+    do {
+      before = await scrolled()
+      await sleep(400)
+    } while (before !== await scrolled())
+    return before
+  }
+
+  // This moves 100 pixels in 70 ms by the events' own times, however slow the machine is.
+  async function flick(from, [right, down]) {
+    const start = Date.now() / 1000
+    const sent = [touch("touchStart", from, start)]
+    for (let step = 1; step <= 7; step++) {
+      await sleep(10)
+      const point = { x: from.x + right * step * 100 / 7, y: from.y + down * step * 100 / 7 }
+      sent.push(touch("touchMove", point, start + step / 100))
+    }
+    await Promise.all([...sent, touch("touchEnd", null, start + 0.07)])
+  }
+
+  // A try counts if the touch cut a glide short, which on a busy machine it may come too late to do.
+  async function expectStopToPaintNothing(setUp, from, direction, stop) {
+    await setUp()
+    const start = await comeToRest()
+    const distance = async () => Math.abs(await comeToRest() - start)
+    await flick(from, direction)
+    const wholeGlide = await distance()
+    for (let tries = 0; tries < 20; tries++) {
+      await setUp()
+      await comeToRest()
+      await run(() => addEventListener("pointerdown", it => window.touched = it.target))
+      const before = await saved()
+      await flick(from, direction)
+      await sleep([100, 70, 40, 0][tries % 4])
+      await stop()
+      const glide = await distance()
+      if (glide < 110 || glide > wholeGlide - 20) continue
+      assert(await saved() === before, "stopping a glide changed the case")
+      if (await run(() => window.touched.closest(".room") !== null)) return
+    }
+    assert.fail("no touch stopped a glide on a room")
+  }
+
+  async function openExample() {
+    await visit()
+    await press("Quiet")
+  }
+
+  async function startHotel(floors) {
+    await visit()
+    await press("Start your own")
+    for (const [at, value] of [`${floors}`, "20"].entries()) {
+      await run(at => document.querySelectorAll("dialog [inputmode]")[at].select(), at)
+      await send("Input.insertText", { text: value })
+    }
+    await press("Start")
+  }
+
+  await openExample()
+  const { x } = await middleOf("#room-416")
+  await expectStopToPaintNothing(openExample, { x, y: 600 }, [0, -1], () => tap({ x, y: 280 }))
+  assert.equal(await sum(), "33 explained + 1 unexplained = 34 complaints")
+  assert(await run(() => document.querySelector("[aria-label=Undo]").disabled))
+
+  await run(() => scrollTo(0, 0))
+  await sleep(1000)
+  await tap(await middleOf("#room-515"))
+  await comeToRest()
+  assert.equal(await run(() => document.querySelector("#room-515").dataset.mark), "quiet")
+  assert.match(await sum(), /= 33 complaints$/)
+
+  await startHotel(3)
+  const { y } = await middleOf("#room-302")
+  await expectStopToPaintNothing(() => startHotel(3), { x: 300, y }, [-1, 0], () => tap({ x: 200, y }))
+  assert.equal(await run(() => document.querySelectorAll(".room[data-mark]").length), 0)
+})
