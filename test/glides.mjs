@@ -100,4 +100,22 @@ await withTab(async ({ send, run, visit }) => {
   const { y } = await middleOf("#room-302")
   await expectStopToPaintNothing(() => startHotel(3), { x: 300, y }, [-1, 0], () => tap({ x: 200, y }))
   assert.equal(await run(() => document.querySelectorAll(".room[data-mark]").length), 0)
+
+  // Nor does it matter which way the page was gliding, or how long the finger stays.
+  async function goToMiddle() {
+    await run(() => {
+      document.querySelector("#room-1020").scrollIntoView({ block: "center", inline: "center" })
+    })
+  }
+
+  await startHotel(20)
+  await goToMiddle()
+  const middle = await middleOf("#room-1020")
+  for (const [direction, hold] of [[[0, 1], 0], [[1, 0], 0], [[0, -1], 800], [[-1, 0], 800]]) {
+    await expectStopToPaintNothing(goToMiddle, middle, direction, async () => {
+      await touch("touchStart", middle)
+      await sleep(hold)
+      await touch("touchEnd")
+    })
+  }
 })

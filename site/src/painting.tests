@@ -1,5 +1,5 @@
-import test_tabs { css, open_tab }
-import ./steps { rooms_marked, tile }
+import test_tabs { BrowserTab, css, open_tab }
+import ./steps { blank, open_case, rooms_marked, tile }
 
 with test_tabs
 
@@ -77,4 +77,41 @@ test "a finger that goes on to scroll paints nothing" {
   expect tab.is_visible("Room 502: disturbed, unexplained")
   tab.cancel_touch()
   expect rooms_marked(tab, :disturbed) == at_first and tab.is_disabled("Undo")
+}
+
+type Gesture = tap | scroll_up | scroll_down | slide_sideways | two_fingers | pinch | interrupted
+
+fn make(tab: BrowserTab, gesture: Gesture, number: Int) {
+  tab.finger_down(tile(number), 20.0, 12.0)
+  match gesture {
+    :tap => {}
+    :scroll_up => tab.finger_move(tile(number), 20.0, -40.0)
+    :scroll_down => tab.finger_move(tile(number), 20.0, 60.0)
+    :slide_sideways => tab.finger_move(tile(number), 120.0, 12.0)
+    :two_fingers | :pinch => {
+      tab.finger_down(tile(210), 20.0, 12.0, finger: 2)
+      if gesture == :pinch { tab.finger_move(tile(212), 20.0, 12.0, finger: 2) }
+      tab.finger_up(finger: 2)
+    }
+    :interrupted => return tab.cancel_touch()
+  }
+
+  tab.finger_up()
+}
+
+// test/glides.mjs has the touch that stops a glide.
+test "of all that a finger can do, in any order, only a tap paints" {
+  set_time_limit(120s)
+  tab = open_case(blank(2, 6))
+  tab.resize(390, 800)
+  for first in Gesture.all {
+    for second in Gesture.all {
+      make(tab, first, 103)
+      make(tab, second, 105)
+      tapped = [(first, "103"), (second, "105")].filter(it => it.0 == :tap).map(it => it.1)
+      expect rooms_marked(tab, :disturbed) == tapped.join(" ")
+      for _ in tapped { tab.press("ctrl+z") }
+      expect tab.is_disabled("Undo")
+    }
+  }
 }

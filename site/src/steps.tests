@@ -2,7 +2,7 @@
 import json
 import test_tabs { BrowserTab, css, open_blank_tab, role }
 import time { Date }
-import ./building { Building, Spot, basement }
+import ./building { Bay, Building, Floor, Spot, basement }
 import ./casebook { Casebook }
 import ./evidence { Mark }
 import ./fixtures { room }
@@ -90,6 +90,8 @@ pub fn annex(pump_setting: Loudness = 48) -> Casebook {
   book.paint(february(28), [109, 205, 301].map(room), :quiet)
   book
 }
+
+pub fn blank(floors: Floor, bays: Bay) -> Casebook { Casebook("My hotel", Building { floors, bays }) }
 
 pub fn open_case(book: Casebook) -> BrowserTab {
   tab = open_blank_tab()
