@@ -5,7 +5,7 @@ Guests on three floors report a hum, and nobody can find it. This page takes wha
 It's written in Stet, whose pages are experimental, and it has only been tried in Chromium. There's no server. A case is kept in the browser, and can be saved to a file.
 
     stet run --watch    # serves the page, with Node 22.15 or later
-    stet test           # needs Chromium
+    stet test           # needs Chromium, and with --scripts it runs test/ too
     stet prove
     stet release        # writes the site to site/dist
 
@@ -17,6 +17,8 @@ It opens on an example. **Start your own** gives you a blank hotel.
 2. **Add a source** for each elevator, pump or bar, click where it stands, and untick the nights when it was off. Leave **Not measured** ticked unless you know its decibels, and the page works them out.
 3. Read the ranking. Pick any row to see its sound in the building, and the complaints that it leaves unexplained. **Where else could it come from?** searches the hotel for a source that nobody has marked.
 4. Give light sleepers the rooms on the key tags.
+
+A finger paints only by a tap. Its drag scrolls, and a touch that stops the page gliding paints nothing.
 
 **Rest slept well**, by each guest floor's name, paints that floor's unpainted rooms quiet for the night on show, and says how many it marked. Complaints stay as they are, and so do empty rooms, which had no guest to ask. So paint both first. A press works with any brush, and is one step to undo. The button is disabled when the floor has no unpainted room, and while a source's form is open. Tab reaches it, and a press leaves the focus on the floor's name.
 
@@ -109,6 +111,7 @@ The suggested loudness and the search for an unmarked source keep these rules to
 
 - Sound is compared with a slow step-by-step spread, and with floating-point decibels. Fitting is compared with a tally of every combination.
 - All that the page draws and does is only tested. Page tests read back the ranking, the lists and the drawing for two small cases that were worked out separately (`steps.tests`). The night on show is compared with a model, through random swaps, edits and undos. The tests also cover interrupted strokes, undo, two tabs at once, forms that outlast what they were opened on, full storage, files, unreadable cases, extreme ids and dates, a phone's screen, a hotel that's too wide and the largest hotel. No test limits a stroke's time, which was measured with `stet profile`.
+- A page test's finger can't start a glide, so `test/glides.mjs` flicks and stops the built page in real time. Those are Chromium's emulated touches, and no real phone has been tried.
 
 ## The code
 

@@ -13,7 +13,6 @@ await withTab(async ({ send, run, visit }) => {
   const tap = point => Promise.all([touch("touchStart", point), touch("touchEnd")])
   const saved = () => run(() => localStorage.casebook)
   const sum = () => run(() => document.querySelector(".sum").textContent)
-  const scrolled = () => run(() => scrollY + document.querySelector(".scroller").scrollLeft)
 
   const middleOf = selector => run(selector => {
     const box = document.querySelector(selector).getBoundingClientRect()
@@ -24,17 +23,20 @@ await withTab(async ({ send, run, visit }) => {
     [...document.querySelectorAll("button")].find(it => it.textContent === label).click()
   }, label)
 
-  async function comeToRest() {
-    let before
-    do {
-      before = await scrolled()
-      await sleep(400)
-    } while (before !== await scrolled())
-    return before
-  }
+  // Returns how far the page and the hotel are scrolled, once that has held for 20 frames.
+  const comeToRest = () => run(async () => {
+    const scrolled = () => scrollY + document.querySelector(".scroller").scrollLeft
+    for (let still = 0; still < 20; ) {
+      const before = scrolled()
+      await new Promise(requestAnimationFrame)
+      still = scrolled() === before ? still + 1 : 0
+    }
+    return scrolled()
+  })
 
-  // This moves 100 pixels in 70 ms by the events' own times, however slow the machine is.
-  async function flick(from, [right, down]) {
+  // This moves 100 pixels in 70 ms by the events' own times, however slow the machine is. Like a
+  // real finger, it doesn't wait for the page to answer before it does what's next.
+  async function flick(from, [right, down], next) {
     const start = Date.now() / 1000
     const sent = [touch("touchStart", from, start)]
     for (let step = 1; step <= 7; step++) {
@@ -42,28 +44,28 @@ await withTab(async ({ send, run, visit }) => {
       const point = { x: from.x + right * step * 100 / 7, y: from.y + down * step * 100 / 7 }
       sent.push(touch("touchMove", point, start + step / 100))
     }
-    await Promise.all([...sent, touch("touchEnd", null, start + 0.07)])
+    await Promise.all([...sent, touch("touchEnd", null, start + 0.07), next?.()])
   }
 
   // A try counts if the touch cut a glide short, which on a busy machine it may come too late to do.
   async function expectStopToPaintNothing(setUp, from, direction, stop) {
-    await setUp()
-    const start = await comeToRest()
-    const distance = async () => Math.abs(await comeToRest() - start)
-    await flick(from, direction)
-    const wholeGlide = await distance()
-    for (let tries = 0; tries < 20; tries++) {
+    async function glide(next) {
       await setUp()
-      await comeToRest()
+      const start = await comeToRest()
       await run(() => addEventListener("pointerdown", it => window.touched = it.target))
       const before = await saved()
-      await flick(from, direction)
-      await sleep([100, 70, 40, 0][tries % 4])
-      await stop()
-      const glide = await distance()
-      if (glide < 110 || glide > wholeGlide - 20) continue
-      assert(await saved() === before, "stopping a glide changed the case")
-      if (await run(() => window.touched.closest(".room") !== null)) return
+      await flick(from, direction, next)
+      return { length: Math.abs(await comeToRest() - start), hasChanged: await saved() !== before }
+    }
+
+    for (let round = 0; round < 5; round++) {
+      const whole = await glide()
+      for (const delay of [100, 70, 40, 20]) {
+        const { length, hasChanged } = await glide(() => sleep(delay).then(stop))
+        if (length < 110 || length > whole.length - 20) continue
+        assert(!hasChanged, "stopping a glide changed the case")
+        if (await run(() => window.touched.closest(".room") !== null)) return
+      }
     }
     assert.fail("no touch stopped a glide on a room")
   }
@@ -102,18 +104,18 @@ await withTab(async ({ send, run, visit }) => {
   assert.equal(await run(() => document.querySelectorAll(".room[data-mark]").length), 0)
 
   // Nor does it matter which way the page was gliding, or how long the finger stays.
-  async function goToMiddle() {
-    await run(() => {
-      document.querySelector("#room-1020").scrollIntoView({ block: "center", inline: "center" })
-    })
-  }
-
-  await startHotel(20)
-  await goToMiddle()
-  const middle = await middleOf("#room-1020")
+  await startHotel(12)
   for (const [direction, hold] of [[[0, 1], 0], [[1, 0], 0], [[0, -1], 800], [[-1, 0], 800]]) {
-    await expectStopToPaintNothing(goToMiddle, middle, direction, async () => {
-      await touch("touchStart", middle)
+    // A sideways glide needs the hotel's whole width.
+    const setUp = () => run(left => {
+      document.querySelector("#room-620").scrollIntoView({ block: "center" })
+      document.querySelector(".scroller").scrollLeft = left
+    }, direction[0] > 0 ? 1000 : 0)
+
+    await setUp()
+    const point = { x: 195, y: (await middleOf("#room-620")).y }
+    await expectStopToPaintNothing(setUp, point, direction, async () => {
+      await touch("touchStart", point)
       await sleep(hold)
       await touch("touchEnd")
     })

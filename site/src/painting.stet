@@ -1,4 +1,5 @@
-// The brush, and the stroke that's being made with it. A stroke is saved when the pointer lifts.
+// The brush, and the stroke that's being made with it. A stroke is saved when the pointer lifts,
+// or if it's a tap, at the click that follows.
 import time { Date }
 import widgets/toasts
 import ./building { Floor, Room }
@@ -13,10 +14,14 @@ pub table Brush | label: Str  | mark: Mark? | hint: Str {
   eraser        | "Erase"     | none        | "Nothing is known about the room"
 }
 
-data Stroke { night: Date, mark: Mark?, rooms: List<Room> }
+data Stroke { night: Date, mark: Mark?, rooms: List<Room>, is_mouse: Bool }
 
 pub var brush = Brush.disturbed
 var stroke: Stroke? = none
+
+// A finger or a pen that has just lifted may only have been stopping a scroll. The browser knows,
+// and follows a real tap with a click.
+var possible_tap: Stroke? = none
 
 pub fn pick(chosen: Brush) { @brush = chosen }
 
@@ -29,8 +34,9 @@ pub fn shown_mark(stay: Stay) -> Mark? {
   store.book.marks.get(stay)
 }
 
-pub fn begin(room: Room) {
-  @stroke = Stroke { night: calendar.night, mark: @brush.mark, rooms: [room] }
+pub fn begin(room: Room, press: PointerEvent) {
+  is_mouse = not press.touch and not press.pen
+  @stroke = Stroke { night: calendar.night, mark: @brush.mark, rooms: [room], is_mouse }
 }
 
 pub fn extend(room: Room) {
@@ -39,8 +45,17 @@ pub fn extend(room: Room) {
   }
 }
 
-pub fn finish() {
+fn finish() {
+  @possible_tap = none
   wet = replace(edit @stroke, none) else return
+  if wet.is_mouse or wet.rooms.size > 1 { save(wet) } else { @possible_tap = wet }
+}
+
+pub fn confirm_tap(room: Room) {
+  if replace(edit @possible_tap, none) is some(tap) and tap.rooms == [room] { save(tap) }
+}
+
+fn save(wet: Stroke) {
   store.change(book => book.paint(wet.night, wet.rooms, wet.mark))
 }
 

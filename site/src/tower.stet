@@ -103,7 +103,7 @@ view RoomTile(room: Room) {
     aria-label="Room {room.number()}: {@finding.map(describe) else "not painted"}"
     data-mark={@mark}
     tabindex={if cursor.room == room { 0 } else { -1 }}
-    on.pointerdown={if event.button == 0 and not drafting.is_open { painting.begin(room) }}
+    on.pointerdown={if event.button == 0 and not drafting.is_open { painting.begin(room, event) }}
     on.pointerenter={
       painting.extend(room)
       readout.point_at(room)
@@ -113,7 +113,10 @@ view RoomTile(room: Room) {
       readout.point_at(room)
     }
     on.keydown={cursor.press(event, room)}
-    on.click={if is_from_keyboard(event) and not drafting.is_open { painting.dab(room) }}
+    on.click={
+      if drafting.is_open { return }
+      if is_from_keyboard(event) { painting.dab(room) } else { painting.confirm_tap(room) }
+    }
   >
     <span class="tag">
       if @mark is some(mark) { <MarkIcon mark={mark}/> }
