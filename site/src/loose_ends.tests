@@ -1,4 +1,4 @@
-import test_tabs { css }
+import test_tabs { css, open_tab, wait }
 import ./steps { loud_rooms, open_inn, tile }
 
 with test_tabs
@@ -38,4 +38,25 @@ test "the page suggests where a missing source would be, and saves nothing unask
   expect tab.value("Name") == "Unknown source" and loud_rooms(tab) == "212"
   tab.click("Cancel")
   expect tab.count(css(".source")) == 3
+}
+
+test "Enter or Space after a loose end's button leaves its complaint in view, as it was" {
+  tab = open_tab("/")
+  tab.click("Quiet")
+  tab.press(",")
+  if each(true, false) {
+    tab.press_in("Show 218 on Sun, Feb 28", "enter")
+    tab.press("enter")
+  } else {
+    tab.click("Show 218 on Sun, Feb 28")
+    wait(5s)
+    tab.press("space")
+  }
+
+  expect tab.has_text(css(".stage h2"), "Sun, Feb 28")
+  box = tab.bounding_box("Room 218: disturbed, unexplained")
+  expect 0.0 <= box.y and box.y + box.height <= 800.0
+  expect tab.texts(css(".sum")) == ["33 explained + 1 unexplained = 34 complaints"]
+  tab.press("enter")
+  expect tab.is_visible("Room 218: quiet")
 }
