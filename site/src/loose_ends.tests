@@ -1,4 +1,4 @@
-import test_tabs { css, open_tab, wait }
+import test_tabs { BrowserTab, css, open_tab, wait }
 import ./steps { loud_rooms, open_inn, tile }
 
 with test_tabs
@@ -59,4 +59,43 @@ test "Enter or Space after a loose end's button leaves its complaint in view, as
   expect tab.texts(css(".sum")) == ["33 explained + 1 unexplained = 34 complaints"]
   tab.press("enter")
   expect tab.is_visible("Room 218: quiet")
+}
+
+test "after a loose end's button, only a key that's meant for the room paints it" {
+  set_time_limit(120s)
+  tab = open_inn()
+  tab.click("Erase")
+  runs: List<(Text, Bool)> = [
+    ("", false),
+    ("enter", false),
+    ("space", false),
+    ("space space space", false),
+    ("shift+space", false),
+    ("held-enter", false),
+    ("held-space", false),
+    ("enter enter", true),
+    ("space enter", true),
+    ("x space", true),
+    ("right left enter", true),
+  ]
+
+  for (button, number) in [("Show 101 on Sat, Feb 27", 101), ("Show 103 on Sun, Feb 28", 103)] {
+    for (keys, paints) in runs {
+      tab.focus(button)
+      for key in [if number == 101 { "held-enter" } else { "space" }] + keys.words().list() {
+        press_or_hold(tab, key)
+      }
+
+      expect (tab.attribute(tile(number), "data-mark") is none) == paints
+      expect tab.is_enabled("Undo") == paints
+      if paints { tab.press("ctrl+z") }
+    }
+  }
+}
+
+fn press_or_hold(tab: BrowserTab, key: Str) {
+  held = key.strip_prefix("held-") else return tab.press(key)
+  tab.key_down(held)
+  for _ in 0..2 { tab.key_repeat(held) }
+  tab.key_up(held)
 }

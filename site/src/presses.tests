@@ -1,9 +1,10 @@
 // A second press, which was meant for a button and lands on whatever is there by then.
 import json
-import test_tabs { BrowserTab, css, open_blank_tab, open_tab, wait }
+import test_tabs { BoundingBox, BrowserTab, css, open_blank_tab, open_tab, role, wait }
+import ./building { Building }
 import ./casebook { Casebook }
 import ./fixtures { room }
-import ./steps { blank, february, open_inn, rooms_marked, tile }
+import ./steps { blank, february, inn, open_inn, rooms_marked, tile }
 
 with test_tabs
 
@@ -75,4 +76,78 @@ test "rooms can be painted at once after a brush is chosen" {
   tab = open_inn()
   for target in ["Empty", tile(105), tile(109)] { tab.click(target) }
   expect rooms_marked(tab, :empty) == "105 108 109"
+}
+
+// A tall hotel with a complaint on each night of the week, so that any night can be cleared.
+fn open_tower() -> BrowserTab {
+  var book = inn()
+  book.rebuild(Building { floors: 9, bays: 6 })
+  for day in 23..=28 { book.paint(february(day), [room(101)], :disturbed) }
+  open_on_phone(book)
+}
+
+// Scrolls the page until the target is level with a place, as a button's work might.
+fn bring_level(tab: BrowserTab, target: Str, place: Place) {
+  tab.scroll_by(css("html"), 0.0, middle_of(tab, target).1 - place.1)
+  wait(50ms)
+  expect (middle_of(tab, target).1 - place.1).abs() < 2.0
+}
+
+fn saved(tab: BrowserTab) -> Text? { tab.stored(:local, "casebook") }
+
+test "nothing that changes marks takes a press that's both soon after a button's and near it" {
+  set_time_limit(120s)
+  target = each(tile(806), "Rest slept well on floor 8", "Clear night")
+  pointer = each(Pointer.mouse, :finger)
+  tab = open_tower()
+  for (gap, drift, held, is_meant) in [
+    (50ms, 0.0, 0s, false),
+    (400ms, 9.0, 300ms, false),
+    (550ms, 0.0, 0s, true),
+    (50ms, 45.0, 0s, true),
+  ] {
+    // The first press is on a night's button.
+    tab.scroll_by(css("html"), 0.0, -2000.0)
+    wait(1s)
+    before = saved(tab)
+    first = (middle_of(tab, target).0, middle_of(tab, css(".week")).1)
+    press_at(tab, first, pointer)
+    second = (first.0, first.1 - drift)
+    bring_level(tab, target, second)
+    wait(gap - 50ms)
+    press_at(tab, second, pointer, held: held)
+    expect (saved(tab) != before) == is_meant
+    if is_meant { tab.press("ctrl+z") }
+  }
+}
+
+test "whatever the button, a second press paints no room, and nor does a Space after that" {
+  set_time_limit(120s)
+  (opener, button) = each(
+    ("Hotel", "Name and size…"),
+    ("How it works", "Close"),
+    ("Rest slept well on floor 9", "Dismiss"),
+    ("Rest slept well on floor 9", "Undo"),
+    ("Quiet", "Rest slept well on floor 9"),
+    ("Quiet", "Fan, Roof"),
+  )
+
+  tab = open_tower()
+  tab.click(role(:button, opener))
+  wait(1s)
+  place = middle_of(tab, button)
+  press_at(tab, place, :mouse)
+
+  // Two of them open a form.
+  if tab.is_visible("Cancel") { tab.press("escape") }
+  before = saved(tab)
+  bring_level(tab, tile(302), place)
+  expect tab.bounding_boxes(css(".room")).any(box => box.overlaps(dot_at(place)))
+  press_at(tab, place, :mouse)
+  tab.press("space")
+  expect saved(tab) == before
+}
+
+fn dot_at(place: Place) -> BoundingBox {
+  BoundingBox { x: place.0, y: place.1, width: 0.1, height: 0.1 }
 }
