@@ -4,11 +4,13 @@ import widgets/toasts
 import widgets/tooltips
 import ./calendar
 import ./case_menu { CaseMenu }
+import ./cursor
 import ./drafting
 import ./help { Help }
 import ./inquiry
 import ./keys
 import ./loose_ends { LooseEnds }
+import ./presses
 import ./readout { Readout }
 import ./schedule { Schedule }
 import ./sleepers { LightSleepers }
@@ -21,7 +23,15 @@ import ./verdict { Verdict }
 import ./week { Week }
 
 view Page() {
-  <div class="page" on.keydown={keys.press(event)}>
+  <div
+    class="page"
+    on.pointerdown={presses.go_down(event)}
+    on.pointerup={presses.come_up(event)}
+    on.keydown={
+      cursor.ease_guard(event)
+      keys.press(event)
+    }
+  >
     <header class="masthead">
       <h1><Icon name={icons.audio_waveform}/>"Hotel Noise Finder"</h1>
       <div class="actions"><CaseMenu/><Help/></div>

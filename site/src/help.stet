@@ -23,7 +23,8 @@ pub view Help() {
       <Method/>
       <h3>"Keys"</h3>
       <p>
-        "The arrows move among the rooms, and Enter paints one. Tab reaches each floor's “Rest slept well”."
+        "The arrows move among the rooms, and Enter paints one. Tab reaches each floor's “Rest slept well”. "
+        "After a loose end's button has shown you a room, the first Enter paints nothing, so press it again."
       </p>
       <shortcuts.Sheet commands={keys.commands}/>
     </dialog.Sheet>

@@ -74,7 +74,7 @@ view ByNight(stays: [Stay], note: view(Date)) {
 view Chip(stay: Stay) {
   fn visit() {
     calendar.show(stay.night)
-    cursor.focus(stay.room)
+    cursor.show(stay.room)
   }
 
   <button

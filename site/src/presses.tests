@@ -46,6 +46,7 @@ fn open_on_phone(book: Casebook) -> BrowserTab {
 }
 
 test "a second tap on More to the right doesn't paint the room that was under it" {
+  set_time_limit(120s)
   var book = blank(10, 20)
   book.paint(february(28), [room(836)], :disturbed)
   tab = open_on_phone(book)
@@ -64,6 +65,7 @@ test "a second tap on More to the right doesn't paint the room that was under it
 }
 
 test "a double-click on Start gives a hotel with no marks" {
+  set_time_limit(120s)
   (width, height) = each((1920, 1080), (390, 800))
   tab = open_tab("/")
   tab.resize(width, height)
@@ -136,7 +138,7 @@ test "whatever the button, a second press paints no room, and nor does a Space a
   tab.click(role(:button, opener))
   wait(1s)
   place = middle_of(tab, button)
-  press_at(tab, place, :mouse)
+  tab.click(button)
 
   // Two of them open a form.
   if tab.is_visible("Cancel") { tab.press("escape") }

@@ -1,6 +1,6 @@
 // The button that records a floor's morning round.
 import json
-import test_tabs { BrowserTab, css }
+import test_tabs { BrowserTab, css, wait }
 import ./building { Building, max_bays, max_floors }
 import ./fixtures { room }
 import ./steps { annex, february, inn, open_case, open_inn, rooms_marked, tile }
@@ -87,6 +87,7 @@ test "a press can raise false alarms, and a second marks just the room that was 
   expect tab.texts(css(".false-alarms .stay")) == ["102", "104", "106"]
   tab.click("Erase")
   tab.click(tile(112))
+  wait(1s)  // Any sooner, and this would be the second half of a double press.
   tab.click(button(1))
   expect tab.is_visible("Marked 1 room quiet on floor 1.")
 }

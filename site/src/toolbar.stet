@@ -5,6 +5,7 @@ import ./cases
 import ./clock
 import ./drafting
 import ./painting { Brush }
+import ./presses
 import ./store
 import ./symbols { MarkIcon }
 
@@ -23,7 +24,7 @@ pub view Toolbar() {
     <button
       class="ghost small"
       disabled={not store.book.is_painted(calendar.night)}
-      on.click={clear_night()}
+      on.click={if not presses.is_from_second(event) { clear_night() }}
     >
       "Clear night"
     </button>

@@ -5,6 +5,7 @@ import ./cursor
 import ./drafting
 import ./evidence { Finding, Stay }
 import ./painting
+import ./presses
 import ./readout
 import ./scroller { Scroller }
 import ./source { Source, disturbing_level }
@@ -56,6 +57,7 @@ view FloorHeading(floor: Floor) {
     aria-label="Rest slept well on floor {floor}"
     disabled={drafting.is_open or store.book.unpainted_rooms(calendar.night, floor).is_empty()}
     on.click={
+      if presses.is_from_second(event) { return }
       painting.mark_rest_quiet(floor)
       Window.focus("floor-{floor}")
     }
@@ -89,8 +91,6 @@ table describe(finding: Finding) -> Str {
   :no_evidence   => "empty"
 }
 
-fn is_from_keyboard(click: PointerEvent) -> Bool { click.click_count == 0 }
-
 view RoomTile(room: Room) {
   live stay = Stay { night: calendar.night, room }
   live mark = painting.shown_mark(@stay)
@@ -103,7 +103,10 @@ view RoomTile(room: Room) {
     aria-label="Room {room.number()}: {@finding.map(describe) else "not painted"}"
     data-mark={@mark}
     tabindex={if cursor.room == room { 0 } else { -1 }}
-    on.pointerdown={if event.button == 0 and not drafting.is_open { painting.begin(room, event) }}
+    on.pointerdown={
+      if event.button != 0 or drafting.is_open { return }
+      if presses.is_second(event) { cursor.guard() } else { painting.begin(room, event) }
+    }
     on.pointerenter={
       painting.extend(room)
       readout.point_at(room)
@@ -115,7 +118,7 @@ view RoomTile(room: Room) {
     on.keydown={cursor.press(event, room)}
     on.click={
       if drafting.is_open { return }
-      if is_from_keyboard(event) { painting.dab(room) } else { painting.confirm_tap(room) }
+      if presses.is_from_keyboard(event) { painting.dab(room) } else { painting.confirm_tap(room) }
     }
   >
     <span class="tag">
