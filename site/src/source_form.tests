@@ -1,7 +1,8 @@
+import json
 import test_tabs { css, open_tab }
 import ./fixtures { pump_in }
 import ./source { Source }
-import ./steps { choose, inn, loud_rooms, open_case, open_inn, tile, unmeasured_sources }
+import ./steps { annex, choose, inn, loud_rooms, open_case, open_inn, tile, unmeasured_sources }
 
 with test_tabs
 
@@ -196,4 +197,45 @@ test "a form doesn't take back the tick that another tab has given its source" {
   desk.click(each("Save source", "Remove"))
   expect desk.has_text(css("form .alert"), "changed or removed since you opened it")
   expect unmeasured_sources(desk) == ["Pump"]
+}
+
+test "a measured loudness outlasts a change of kind and back" {
+  tab = open_inn()
+  tab.click("Change Pump")
+  tab.type(css("[type=range]"), "54")
+  for button in ["Save source", "Change Pump"] { tab.click(button) }
+  for kind in ["bar", "pump"] { tab.type("Kind", kind) }
+  tab.click("Save source")
+  expect tab.texts(css(".source small"))[0] == "Floor 1 · 54 dB"
+  expect unmeasured_sources(tab).is_empty()
+  expect tab.is_visible("No room is safe for a light sleeper tonight.")
+}
+
+test "a saved source keeps its loudness under another kind, measured or not" {
+  tab = open_tab("/")
+  tab.click("Change Lobby bar")
+  tab.type("Kind", "other")
+  tab.click("Save source")
+  expect tab.texts(css(`[aria-label="Change Lobby bar"] small`)) == ["Ground · 54 dB"]
+
+  tab.store(:local, "casebook", json.encode(annex()))
+  tab.click("Change Pump")
+  tab.type("Kind", "fan")
+  tab.click("Save source")
+  expect tab.texts(css(".source small"))[0] == "Basement · 48 dB"
+  expect unmeasured_sources(tab) == ["Pump", "Ice machine"]
+}
+
+test "a new source's loudness follows its kind until the slider is moved" {
+  tab = open_inn()
+  slider = css("[type=range]")
+  tab.click("Add a source")
+  expect tab.value(slider) == "48"
+  tab.type("Kind", "bar")
+  expect tab.value(slider) == "54"
+  tab.type("Kind", "pump")
+  expect tab.value(slider) == "48"
+  tab.type(slider, "54")
+  for kind in ["bar", "ice_machine"] { tab.type("Kind", kind) }
+  expect tab.value(slider) == "54"
 }
