@@ -21,6 +21,8 @@ pub data Draft {
 
 // The loudness follows the kind, until the person has set their own.
 pub fn Draft.set_kind(edit self, kind: Kind) {
+  claim if @original is not none or @is_guess { @loudness == old @loudness }
+
   if @loudness == @kind.usual_loudness { @loudness = kind.usual_loudness }
   @kind = kind
 }

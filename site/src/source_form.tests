@@ -1,7 +1,7 @@
 import json
-import test_tabs { css, open_tab }
+import test_tabs { BrowserTab, css, open_tab }
 import ./fixtures { pump_in }
-import ./source { Source }
+import ./source { Kind, Source }
 import ./steps { annex, choose, inn, loud_rooms, open_case, open_inn, tile, unmeasured_sources }
 
 with test_tabs
@@ -238,4 +238,39 @@ test "a new source's loudness follows its kind until the slider is moved" {
   tab.type(slider, "54")
   for kind in ["bar", "ice_machine"] { tab.type("Kind", kind) }
   expect tab.value(slider) == "54"
+}
+
+type Origin = untouched | slider | slider_and_back | suggestion | guess | saved | saved_unmeasured
+
+// Opens a form whose loudness comes from there.
+fn open_form(origin: Origin) -> BrowserTab {
+  tab = open_inn()
+  tab.click(if origin == :guess { "Where else could it come from?" } else { "Add a source" })
+  match origin {
+    :untouched | :guess => {}
+    :slider => tab.type(css("[type=range]"), "50")
+    :slider_and_back => for decibels in ["49", "48"] { tab.type(css("[type=range]"), decibels) }
+    :suggestion => tab.click(css("form button", showing: "Try "))
+    :saved | :saved_unmeasured => {
+      if origin == :saved { tab.click("Not measured") }
+      for button in ["Save source", "Change Pump 2"] { tab.click(button) }
+    }
+  }
+
+  tab
+}
+
+test "wherever a loudness came from, only a new source's untouched one follows the kind" {
+  set_time_limit(120s)
+  origin = each(Origin.all)
+  tab = open_form(origin)
+  at_first = tab.value(css("[type=range]"))
+  for kind in Kind.all.reversed() {
+    tab.type("Kind", kind.name)
+    expected = if origin == :untouched { "{kind.usual_loudness}" } else { at_first }
+    expect tab.value(css("[type=range]")) == expected
+  }
+
+  tab.click("Save source")
+  expect tab.texts(css(".source small"))[3].ends_with(" {at_first} dB")
 }
