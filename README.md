@@ -28,6 +28,8 @@ A loose end's button shows its night and gives its room the focus, but Enter or 
 
 Every new source starts as not measured. Those in the example, and in files and saved cases from before there was a tick, are measured. While any is measured, the ranking offers **Treat all as unmeasured**, which is one step to undo.
 
+A source from **Add a source** takes its kind's usual loudness until it's saved, or until you set one, by the slider or by the suggestion. Choosing a kind changes no other loudness, so a saved source, measured or not, and a guess keep theirs.
+
 Each row of the ranking gives its unmeasured sources' fitted loudnesses, and the verdict adds how far each is from its setting. The drawing, the readout, the loose ends and the search go by those of the candidate on show. The list of sources, and a form's preview and suggestion, go by the settings, which fitting never changes.
 
 No two sources share a name. One that's saved under another's name, typed or left blank, gets the lowest free number from 2, as in "Elevator 2". Names are compared exactly, after trimming any kind of space. If a file or a saved case has twins, the first keeps its name and the later ones are numbered in order.
@@ -101,7 +103,7 @@ The suggested loudness and the search for an unmarked source keep these rules to
 | Changes | Painting, clearing a night and ticking a source's night do that, and change nothing else. Treating all as unmeasured changes just that tick, of every source. Saving or removing a source leaves the marks and the other sources alone. A source is refused only if it's outside the building, or would be the 31st. | Undo and Redo, and keeping the case in the browser or in a file. |
 | Resizing | It keeps just the marks of the rooms that remain, and changes nothing about a source but its spot. A source on the roof stays on the roof. Otherwise a source moves only if its floor or bay has gone, to the nearest one. That counts as a move, unless it's only following the roof, or is an elevator or a pipe riser that stays in its bay. A source that doesn't count as moved sounds as it did if the old size is put back. | That the dialog names the sources that count as moved. |
 | Rest slept well | It makes quiet just that floor's unpainted rooms, on that night, and changes nothing else. So no complaint is lost, and a room that's painted empty stays empty. A vacant room that nobody painted does become quiet. Its count is the number of rooms that changed. | That the button gives its own floor and the night on show, and works on the newest saved case. That one Undo puts every room back. When it's disabled, its message, the focus and the layout. |
-| A source's form | Save and Remove touch no mark, and no source but the one that the form opened on. They're refused if that source has gone or changed since, other than by a resize or in its nights off. Otherwise Save is refused only for a 31st source. It stores the kind, spot, loudness and "Not measured" that the form holds, and keeps the nights off. A source saved under its own name keeps it. | That a new name is the one typed, trimmed, or the kind's if it's blank. That a new source starts unmeasured. Nothing is proved of the fields themselves, and choosing a kind can change a measured loudness (see REVIEWS.md). |
+| A source's form | Save and Remove touch no mark, and no source but the one that the form opened on. They're refused if that source has gone or changed since, other than by a resize or in its nights off. Otherwise Save is refused only for a 31st source. It stores the kind, spot, loudness and "Not measured" that the form holds, and keeps the nights off. A source saved under its own name keeps it. Choosing a kind leaves the loudness that the form holds for a saved source or a guess, or that has been set, and otherwise gives the kind's usual one. | That a new name is the one typed, trimmed, or the kind's if it's blank. That a new source starts unmeasured. Nothing is proved of the fields themselves, such as that a form opens on its source's loudness, or that the slider and the suggestion count as setting one. |
 | Names | A source keeps the name that it's saved under unless another has it, and otherwise gets the lowest free number. If a file's sources share a name, only the later ones are renamed. Otherwise a case is read back unchanged. | How names are compared and numbers written, which numbers a file's twins get, and the JSON text itself, including that an older case is read as measured. |
 | A case | No mark or source lies outside the building, and no two sources share a name or an id, which is the number that the page knows a source by. A new source can always be given an unused id. | That a removed source's id isn't given out again. It can be after an Undo, in another case, or if a file has used up the ids, which is why a form and a pick compare more than the id. |
 

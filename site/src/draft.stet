@@ -7,23 +7,26 @@ import ./names
 import ./source { Kind, Loudness, Source, max_sources }
 
 // `original` is the source as it was when the form opened, or none for a new one. Its spot and
-// the draft's are in `building`, which may since have been resized.
+// the draft's are in `building`, which may since have been resized. Only a source from "Add a source"
+// has no `own_loudness`, until the person sets one.
 pub data Draft {
   original: Source?,
   building: Building,
   name: Text,
   kind: Kind,
   spot: Spot,
-  loudness: Loudness,
+  own_loudness: Loudness?,
   is_measured: Bool,
   is_guess: Bool = false,
-}
+} where own_loudness is not none or (original is none and not is_guess)
 
-// The loudness follows the kind, until the person has set their own.
+pub fn Draft.loudness(self) -> Loudness { @own_loudness else @kind.usual_loudness }
+
 pub fn Draft.set_kind(edit self, kind: Kind) {
-  claim if @original is not none or @is_guess { @loudness == old @loudness }
+  claim if @original is not none or @is_guess { @loudness() == old @loudness() }
+  claim @loudness() == ((old @own_loudness) else kind.usual_loudness)
+  claim identical(self, Draft { ..old self, kind })
 
-  if @loudness == @kind.usual_loudness { @loudness = kind.usual_loudness }
   @kind = kind
 }
 
@@ -64,7 +67,7 @@ pub fn Draft.source_in(self, book: Casebook) -> Source {
     name: names.free_name(if typed.is_empty() { @kind.label } else { typed }, id, book.sources),
     kind: @kind,
     spot: @spot.moved(@building, book.building),
-    loudness: @loudness,
+    loudness: @loudness(),
     nights_off: current?.nights_off else @original?.nights_off else Set(),
     is_measured: @is_measured,
   }
@@ -84,7 +87,7 @@ pub fn Draft.save_in(self, edit book: Casebook) {
   claim if succeeds { book.sources.size == before.size + Int(@original is none) }
   claim if succeeds {
     any it in book.sources {
-      (it.kind, it.spot, it.loudness) == (@kind, @spot.moved(@building, building), @loudness)
+      (it.kind, it.spot, it.loudness) == (@kind, @spot.moved(@building, building), @loudness())
         and it.is_measured == @is_measured
     }
   }

@@ -3,7 +3,7 @@ import ./building { Spot, ground }
 import ./draft { Draft }
 import ./inquiry
 import ./search { Guess }
-import ./source { Kind, Source }
+import ./source { Source }
 import ./store
 
 // The draft as the person left it. The hotel may have been resized since.
@@ -24,7 +24,7 @@ pub fn start_new() {
     name: "",
     kind: :pump,
     spot: Spot { level: ground, bay: building.bays.ceil_div(2), row: :front },
-    loudness: Kind.pump.usual_loudness,
+    own_loudness: none,
     is_measured: false,
   }
 }
@@ -36,7 +36,7 @@ pub fn start_at(guess: Guess) {
     name: "Unknown source",
     kind: :other,
     spot: guess.spot,
-    loudness: guess.loudness,
+    own_loudness: guess.loudness,
     is_measured: false,
     is_guess: true,
   }
@@ -49,7 +49,7 @@ pub fn start_from(source: Source) {
     name: source.name,
     kind: source.kind,
     spot: source.spot,
-    loudness: source.loudness,
+    own_loudness: source.loudness,
     is_measured: source.is_measured,
   }
 }

@@ -114,13 +114,13 @@ fn rooms_in(floor: Floor, bay: Bay) -> Text {
 
 view LoudnessField(draft: Draft) {
   <label>
-    "Loudness at the source: {draft.loudness} dB"
+    "Loudness at the source: {draft.loudness()} dB"
     <input
       type="range"
       min={min_loudness}
       max={max_loudness}
-      value={draft.loudness}
-      on.input={drafting.change(it => it.loudness = value)}
+      value={draft.loudness()}
+      on.input={drafting.change(it => it.own_loudness = value)}
     />
   </label>
   <label>
@@ -150,7 +150,7 @@ view Trial() {
   <button
     type="button"
     disabled={best.tally.fit() <= tally.fit()}
-    on.click={drafting.change(it => it.loudness = best.loudness)}
+    on.click={drafting.change(it => it.own_loudness = best.loudness)}
   >
     if best.tally.fit() > tally.fit() {
       "Try {best.loudness} dB: fits {best.tally.fit()}%, with {false_alarms(best.tally)}"
