@@ -18,6 +18,8 @@ It opens on an example. **Start your own** gives you a blank hotel.
 3. Read the ranking. Pick any row to see its sound in the building, and the complaints that it leaves unexplained. **Where else could it come from?** searches the hotel for a source that nobody has marked.
 4. Give light sleepers the rooms on the key tags.
 
+A drag with the mouse starts on a room, and paints just the rooms that it crosses, as one step to undo. The pointer is taken to have gone straight between each two places where it was seen. That includes a room under a source's marker, but not one that's scrolled out of sight, or that only scrolls by under a still mouse.
+
 A finger paints only by a tap. Its drag scrolls, and a touch that stops the page gliding paints nothing.
 
 Within half a second of a press on any button but a room, another press at the same place paints nothing. A press elsewhere paints at once. The half second runs from when the first press lifts until the second lands, and the same place is within 15 pixels for a mouse, or 30 for a finger or a pen. **Rest slept well** and **Clear night** ignore such a press too.

@@ -39,7 +39,7 @@ view Storey(level: Level) {
         <span class="level-name">{@building.level_name(level)}</span>
       }
     </div>
-    <div class="slab">
+    <div class="slab" id="slab-{level}">
       for row in Row.all {
         for bay in 1..=@building.bays { <Cell spot={Spot { level, bay, row }}/> }
       }
@@ -107,10 +107,7 @@ view RoomTile(room: Room) {
       if event.button != 0 or drafting.is_open { return }
       if presses.is_second(event) { cursor.guard() } else { painting.begin(room, event) }
     }
-    on.pointerenter={
-      painting.extend(room)
-      readout.point_at(room)
-    }
+    on.pointerenter={readout.point_at(room)}
     on.focus={
       cursor.remember(room)
       readout.point_at(room)
