@@ -275,3 +275,20 @@ test "every unreadable case stays in reach, letter for letter, whatever saves ov
   tab.reload()
   expect rescued(tab).sorted() == damaged.sorted()
 }
+
+const is_example = "The case that was saved here couldn't be read, so this is the example."
+
+const was_open =
+  "The case that was saved here can't be read, so this is the hotel that was already open."
+
+fn warning(tab: BrowserTab) -> Text { tab.texts(css(".page > .warning")).join("") }
+
+test "a hotel that stays open when the saved case goes bad isn't called the example" {
+  tab = open_inn()
+  tab.store(:local, "casebook", `{`)
+  expect tab.has_text(css(".stage h2"), "The Inn")
+  expect warning(tab).starts_with(was_open) and not warning(tab).contains("example")
+  expect rescued(tab) == [`{`]
+  tab.reload()
+  expect tab.has_text(css(".stage h2"), "The Halcyon") and warning(tab).starts_with(is_example)
+}
