@@ -292,3 +292,42 @@ test "a hotel that stays open when the saved case goes bad isn't called the exam
   tab.reload()
   expect tab.has_text(css(".stage h2"), "The Halcyon") and warning(tab).starts_with(is_example)
 }
+
+type Happening = damage | save_inn | erase_storage | reload | fill_storage | start_own | paint
+
+test "whatever has happened, the warning calls just the untouched example the example" {
+  set_time_limit(120s)
+  tab = open_tab("/")
+  example = tab.texts(css(".sum"))
+  history: List<List<Happening>> = [
+    [:damage],
+    [:damage, :damage],
+    [:paint, :damage],
+    [:reload],
+    [:save_inn, :damage, :damage],
+    [:reload, :start_own, :damage],
+    [:save_inn, :erase_storage, :damage],
+    [:fill_storage, :start_own, :damage],
+  ]
+
+  var damages = 0
+  for happenings in history {
+    for happening in happenings {
+      match happening {
+        :damage => {
+          damages += 1
+          tab.store(:local, "casebook", "damage {damages}")
+        }
+        :save_inn => tab.store(:local, "casebook", json.encode(inn()))
+        :erase_storage => tab.store(:local, "casebook", none)
+        :reload => tab.reload()
+        :fill_storage => tab.set_storage_full(true)
+        :start_own => for button in ["Start your own", "Start"] { tab.click(button) }
+        :paint => tab.click(tile(502))
+      }
+    }
+
+    shown = tab.texts(css(".sum"))
+    expect warning(tab).starts_with(if shown == example { is_example } else { was_open })
+  }
+}
