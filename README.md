@@ -44,7 +44,7 @@ When the hotel is too wide for the window, buttons above it show which way there
 
 A date that shows its month also shows its year, unless that's tonight's. **Back to tonight** appears whenever tonight isn't in the week on show.
 
-If the saved case can't be read, the page opens on the example, and the browser keeps that case's text. For as long as it does, **Save the unreadable case**, in the Hotel menu, downloads that text exactly. If this has happened more than once, it downloads a file for each, though the browser may ask first, and Chromium stops at ten.
+If the saved case can't be read, the page opens on the example. If it goes bad while a hotel is open, that hotel stays on show. A warning says which has happened, and the browser keeps the unreadable case's text. For as long as it does, **Save the unreadable case**, in the Hotel menu, downloads that text exactly. If this has happened more than once, it downloads a file for each, though the browser may ask first, and Chromium stops at ten.
 
 **How it works**, on the page, lists the keyboard shortcuts.
 

@@ -38,7 +38,11 @@ view Page() {
     </header>
     if store.is_unreadable {
       <p class="alert warning">
-        "The case that was saved here couldn't be read, so this is the example. "
+        if store.is_stand_in {
+          "The case that was saved here couldn't be read, so this is the example. "
+        } else {
+          "The case that was saved here can't be read, so this is the hotel that was already open. "
+        }
         "To get your case out for repair, choose “Save the unreadable case” in the Hotel menu."
       </p>
     }

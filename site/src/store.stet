@@ -26,6 +26,7 @@ live slot = storage.slot(
 
 pub live book = @slot.value
 pub live is_unreadable = @slot.is_unreadable
+pub live is_stand_in = @slot.found is none  // The example is on show for want of a case.
 pub live is_unsaved = @slot.has_failed
 pub live can_undo = @history.can_undo()
 pub live can_redo = @history.can_redo()
