@@ -153,3 +153,16 @@ test "whatever the button, a second press paints no room, and nor does a Space a
 fn dot_at(place: Place) -> BoundingBox {
   BoundingBox { x: place.0, y: place.1, width: 0.1, height: 0.1 }
 }
+
+test "the key after Dismiss doesn't paint the room that gets the focus back" {
+  tab = open_inn()
+  tab.click("Rest slept well on floor 2")
+  tab.press_in(tile(212), "q")
+  tab.click("Dismiss")
+  wait(1s)
+  expect tab.is_focused(tile(212))
+  tab.press(each("enter", "space"))
+  expect rooms_marked(tab, :disturbed) == "101 102 111 212"
+  tab.press("enter")
+  expect rooms_marked(tab, :disturbed) == "101 102 111"
+}
