@@ -24,7 +24,7 @@ A finger paints only by a tap. Its drag scrolls, and a touch that stops the page
 
 Within half a second of a press on any button but a room, another press at the same place paints nothing. A press elsewhere paints at once. The half second runs from when the first press lifts until the second lands, and the same place is within 15 pixels for a mouse, or 30 for a finger or a pen. **Rest slept well** and **Clear night** ignore such a press too.
 
-A loose end's button shows its night and gives its room the focus, but Enter or Space as the next key paints nothing, however much later. Nor does a key that's held down, or one Space after another, and Shift, Ctrl, Alt or Meta alone doesn't count as a key. After that first key, Enter paints the room. The same goes for a room that got the focus from a second press.
+A loose end's button shows its night and gives its room the focus, but Enter or Space as the next key paints nothing, however much later. Nor does a key that's held down, or one Space after another, and Shift, Ctrl, Alt or Meta alone doesn't count as a key. After that first key, Enter paints the room. The same goes for a room that got the focus from a second press, or from dismissing a message.
 
 **Rest slept well**, by each guest floor's name, paints that floor's unpainted rooms quiet for the night on show, and says how many it marked. Complaints stay as they are, and so do empty rooms, which had no guest to ask. So paint both first. A press works with any brush, and is one step to undo. The button is disabled when the floor has no unpainted room, and while a source's form is open. Tab reaches it, and a press leaves the focus on the floor's name.
 

@@ -67,7 +67,8 @@ view Page() {
       <Schedule/>
     </main>
     <dialog.ConfirmDialog/>
-    <toasts.ToastList/>
+    // Dismissing a toast gives the focus back, perhaps to a room.
+    <toasts.ToastList on.pointerdown={cursor.guard()}/>
     <tooltips.Tooltips/>
   </div>
 }
