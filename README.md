@@ -119,11 +119,12 @@ The suggested loudness and the search for an unmarked source keep these rules to
 
 - Sound is compared with a slow step-by-step spread, and with floating-point decibels. Fitting is compared with a tally of every combination.
 - All that the page draws and does is only tested. Page tests read back the ranking, the lists and the drawing for two small cases that were worked out separately (`steps.tests`). The night on show is compared with a model, through random swaps, edits and undos. The tests also cover interrupted strokes, undo, two tabs at once, forms that outlast what they were opened on, full storage, files, unreadable cases, extreme ids and dates, a phone's screen, a hotel that's too wide and the largest hotel. No test limits a stroke's time, which was measured with `stet profile`.
+- Which presses and keys paint is only tested (`presses.tests`, `painting.tests`, `loose_ends.tests`). Random drags are compared with a walk along each line in small steps (`drags.tests`).
 - A page test's finger can't start a glide, so `test/glides.mjs` flicks and stops the built page in real time. Those are Chromium's emulated touches, and no real phone has been tried.
 
 ## The code
 
-It's all in site/src. The rules have no vars or views: `building`, `sound`, `source`, `names`, `evidence`, `fitting`, `ranking`, `refuges`, `search`, `casebook` and `draft`. The lemmas for `fitting` and `search` are in `proofs/`. The main state is in `store`, `clock`, `calendar`, `inquiry`, `painting` and `drafting`, and `app` puts the views together.
+It's all in site/src. The rules have no vars or views: `building`, `sound`, `source`, `names`, `evidence`, `fitting`, `ranking`, `refuges`, `search`, `casebook` and `draft`. The lemmas for `fitting` and `search` are in `proofs/`. The main state is in `store`, `clock`, `calendar`, `inquiry`, `painting` and `drafting`, and `app` puts the views together. `presses` and `cursor` tell which presses and keys were meant for a room, and `tracing` and `lines` find the rooms that a drag crosses.
 
 The page uses Stet's look, data tables, tabs, menus, dialogs, toasts, tooltips, shortcuts, file button, icons and undo. It leaves out three parts that might seem to fit:
 
