@@ -7,8 +7,8 @@ import ./names
 import ./source { Kind, Loudness, Source, max_sources }
 
 // `original` is the source as it was when the form opened, or none for a new one. Its spot and
-// the draft's are in `building`, which may since have been resized. Only a source from "Add a source"
-// has no `own_loudness`, until the person sets one.
+// the draft's are in `building`, which may since have been resized. Only a source from "Add a
+// source" has no `own_loudness`, until the person sets one.
 pub data Draft {
   original: Source?,
   building: Building,

@@ -26,7 +26,10 @@ fn Shape.upright(self, point: Point) -> F64 { point.x + @lean * (point.y - @top)
 
 // The first and last share of the way at which a steady move is between two limits.
 fn shares_between(from: F64, to: F64, low: F64, high: F64) -> (F64, F64)? {
-  if from == to { return if low <= from < high { (0.0, 1.0) } else { none } }
+  if from == to {
+    return if low <= from < high { (0.0, 1.0) } else { none }
+  }
+
   (at_low, at_high) = ((low - from) / (to - from), (high - from) / (to - from))
   (min(at_low, at_high), max(at_low, at_high))
 }

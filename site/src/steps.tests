@@ -91,7 +91,9 @@ pub fn annex(pump_setting: Loudness = 48) -> Casebook {
   book
 }
 
-pub fn blank(floors: Floor, bays: Bay) -> Casebook { Casebook("My hotel", Building { floors, bays }) }
+pub fn blank(floors: Floor, bays: Bay) -> Casebook {
+  Casebook("My hotel", Building { floors, bays })
+}
 
 pub fn open_case(book: Casebook) -> BrowserTab {
   tab = open_blank_tab()

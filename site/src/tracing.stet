@@ -5,8 +5,13 @@ import ./building { Building, Room }
 import ./lines { Line, Shape }
 
 pub fn rooms_crossed(path: [Line], building: Building) -> List<Room> {
-  window_shape =
-    Shape { left: 0.0, right: F64(window.inner_width), top: 0.0, bottom: F64(window.inner_height) }
+  window_shape = Shape {
+    left: 0.0,
+    right: F64(window.inner_width),
+    top: 0.0,
+    bottom: F64(window.inner_height),
+  }
+
   frame = inside_of(drawn(".scroller"))
   in_sight = path.filter_map(line => (try line.part_in(window_shape)).part_in(frame))
 
@@ -43,7 +48,13 @@ fn inside_of(frame: Element) -> Shape {
 fn is_crossed(selector: Str, lean: F64, path: [Line]) -> Bool {
   // The hotel may have grown since it was last drawn.
   box = document.query_selector(selector)?.get_bounding_client_rect() else return false
-  shape =
-    Shape { left: box.left + lean * box.height, right: box.right, top: box.top, bottom: box.bottom, lean }
+  shape = Shape {
+    left: box.left + lean * box.height,
+    right: box.right,
+    top: box.top,
+    bottom: box.bottom,
+    lean,
+  }
+
   path.any(line => line.crosses(shape))
 }
