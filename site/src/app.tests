@@ -1,12 +1,13 @@
 import random
 import test_tabs { css, open_tab }
-import time { Date }
 import ./building { Building, max_bays, max_floors }
 import ./casebook { Casebook }
 import ./evidence { Mark }
-import ./fixtures { pump_in, room, unmeasured }
+import ./fixtures { date, february_2027, pump_in, room, unmeasured }
+import ./hotels { inn }
+import ./readings { rooms_marked }
 import ./source { max_sources, would_disturb }
-import ./steps { february, inn, open_case, open_inn, rooms_marked, tile }
+import ./steps { open_case, open_inn, tile }
 
 with test_tabs
 
@@ -23,9 +24,9 @@ test "random clicks and keys never break the page" {
 }
 
 test "a case works with a complaint on a date in the year 1 or 9999" {
-  night = Date.parse(each("0001-01-01", "9999-12-31")) else panic("not a date")
+  night = date(each("0001-01-01", "9999-12-31"))
   var book = inn()
-  for day in 27..=28 { book.clear_night(february(day)) }
+  for day in 27..=28 { book.clear_night(february_2027(day)) }
   book.paint(night, [room(101)], :disturbed)
   tab = open_case(book)
   tab.click(tile(212))
@@ -40,7 +41,7 @@ test "the largest hotel works with every room painted" {
   set_time_limit(120s)
   var book = Casebook("Grand", Building { floors: max_floors, bays: max_bays })
   for floor in 1..=max_sources { book.put_source(pump_in(floor * 100 + 1, 30)) }
-  book.paint(february(28), book.building.rooms(), :quiet)
+  book.paint(february_2027(28), book.building.rooms(), :quiet)
   tab = open_case(book)
   tab.click(tile(2901))
   expect tab.texts(css(".verdict :is(h2, .dial)")) == ["Pump 2901", "100% fit"]
@@ -63,8 +64,8 @@ test "a culprit that's 12 dB over its setting is named alone, among 12 sources a
   culprit = pump_in(516, 60)
   for day in 15..=28 {
     for guest in book.building.rooms() {
-      complains = would_disturb([culprit], guest, february(day)) != (rng.below(50) == 0)
-      book.paint(february(day), [guest], if complains { Mark.disturbed } else { :quiet })
+      complains = would_disturb([culprit], guest, february_2027(day)) != (rng.below(50) == 0)
+      book.paint(february_2027(day), [guest], if complains { Mark.disturbed } else { :quiet })
     }
   }
 

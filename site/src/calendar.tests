@@ -1,14 +1,13 @@
 import json
 import random
 import test_tabs { BrowserTab, css, wait }
-import time { Date }
 import ./casebook { Casebook }
-import ./fixtures { room }
-import ./steps { choose, inn, open_case, open_inn, tile }
+import ./fixtures { date, room }
+import ./hotels { inn }
+import ./readings { saved_case }
+import ./steps { choose, open_case, open_file, open_inn, tile }
 
 with test_tabs
-
-fn date(text: Str) -> Date { Date.parse(text) else panic("not a date") }
 
 // Another case for the same hotel, so that neither its name nor its size gives it away.
 fn painted_only_on(night: Str) -> Casebook {
@@ -17,17 +16,11 @@ fn painted_only_on(night: Str) -> Casebook {
   book
 }
 
-fn open_file(tab: BrowserTab, book: Casebook) {
-  tab.add_file("case.json", "application/json", json.encode(book).bytes)
-  tab.type(css("[type=file]"), "case.json")
-  tab.click("Replace")
-}
-
 fn heading(tab: BrowserTab) -> Text { tab.texts(css(".stage h2"))[0] }
 
 test "undoing and redoing the opening of last year's file goes to each case's last night" {
   tab = open_inn()
-  open_file(tab, painted_only_on("2026-02-10"))
+  open_file(tab, json.encode(painted_only_on("2026-02-10")))
   expect heading(tab) == "The Inn on the night of Tue, Feb 10, 2026"
   expect tab.is_visible("Back to tonight")
   tab.click("Undo")
@@ -61,15 +54,11 @@ test "the way back appears when tonight moves on and leaves the week on show beh
 
 type Step = old_file | same_file | blank_file | paint | rename | earlier_week | undo | redo
 
-fn saved_case(tab: BrowserTab) -> Casebook {
-  json.decode<Casebook>(tab.stored(:local, "casebook") else "")
-}
-
 fn take_step(tab: BrowserTab, step: Step) {
   match step {
-    :old_file => open_file(tab, painted_only_on("2026-02-10"))
-    :same_file => open_file(tab, saved_case(tab))
-    :blank_file => open_file(tab, Casebook("The Inn", inn().building))
+    :old_file => open_file(tab, json.encode(painted_only_on("2026-02-10")))
+    :same_file => open_file(tab, json.encode(saved_case(tab)))
+    :blank_file => open_file(tab, json.encode(Casebook("The Inn", inn().building)))
     :paint => tab.click(tile(202))
     :rename => {
       choose(tab, "Name and size…")
@@ -123,7 +112,7 @@ test "opening the case that's already open doesn't turn the step before it into 
   tab = open_inn()
   tab.click("Sat, Feb 27: 1 disturbed")
   tab.click(tile(202))
-  open_file(tab, saved_case(tab))
+  open_file(tab, json.encode(saved_case(tab)))
   tab.click("Fri, Feb 26: not painted")
   tab.click("Undo")
   expect saved_case(tab) == inn()

@@ -1,9 +1,11 @@
 import json
-import test_tabs { BrowserTab, css, open_blank_tab, open_tab, role, wait }
+import test_tabs { BrowserTab, css, open_tab, role, wait }
 import ./building { Building, Spot }
 import ./casebook { Casebook }
+import ./hotels { inn }
+import ./readings { rooms_marked, saved_case, saved_text }
 import ./source { Kind, Source }
-import ./steps { choose, inn, open_case, open_inn, rooms_marked, tile }
+import ./steps { choose, offer_file, open_case, open_file, open_inn, open_saved, store_case, tile }
 
 with test_tabs
 
@@ -78,12 +80,9 @@ test "a case goes through a file to another browser, and a wrong file changes no
   desk = open_inn()
   desk.click("Save a file")
   home = open_tab("/", browser: "home")
-  home.add_file("menu.json", "application/json", `{"soup": 1}`.bytes)
-  home.add_file("inn.json", "application/json", desk.downloads()[0].body)
-  home.type(css("[type=file]"), "menu.json")
+  offer_file(home, `{"soup": 1}`)
   expect home.is_visible("That file isn't a case from this page, so nothing was changed.")
-  home.type(css("[type=file]"), "inn.json")
-  home.click("Replace")
+  open_file(home, desk.downloads()[0].body)
   expect home.texts(css(".sum")) == ["3 explained + 2 unexplained = 5 complaints"]
 }
 
@@ -91,9 +90,7 @@ test "sources can be added to a case file that has used up its ids" {
   text = json.encode(inn()).replace(`"highest_id":3`, `"highest_id":9223372036854775807`)
   expect text != json.encode(inn())
   tab = open_tab("/")
-  tab.add_file("inn.json", "application/json", text.bytes)
-  tab.type(css("[type=file]"), "inn.json")
-  tab.click("Replace")
+  open_file(tab, text)
   for kind in ["boiler", "laundry"] {
     tab.click("Add a source")
     tab.type("Kind", kind)
@@ -124,9 +121,7 @@ test "before a case is replaced, the page says that only a file is sure to keep 
 }
 
 test "the page says so if what was saved can't be read" {
-  tab = open_blank_tab()
-  tab.store(:local, "casebook", "damaged")
-  tab.visit("/")
+  tab = open_saved("damaged")
   expect tab.has_text(css(".alert"), "couldn't be read")
 }
 
@@ -136,15 +131,8 @@ test "a file or a saved case with twins opens, and only the later twin is rename
     .replace(`"Bar"`, `"Elevator"`)
     .replace(`"Fan"`, `"Elevator 2"`)
   is_file = each(true, false)
-  tab = open_blank_tab()
-  if not is_file { tab.store(:local, "casebook", text) }
-  tab.visit("/")
-  if is_file {
-    tab.add_file("inn.json", "application/json", text.bytes)
-    tab.type(css("[type=file]"), "inn.json")
-    tab.click("Replace")
-  }
-
+  tab = if is_file { open_tab("/") } else { open_saved(text) }
+  if is_file { open_file(tab, text) }
   expect tab.texts(css(".source strong")) == ["Elevator", "Elevator 3", "Elevator 2"]
   tab.click("Save a file")
   expect tab.downloads()[0].body.utf8()
@@ -194,13 +182,13 @@ test "for every new size, the dialog names just the sources that end up somewher
   tab = open_case(book)
   for floors in 1..=3 {
     for bays in 1..=3 {
-      tab.store(:local, "casebook", json.encode(book))
+      store_case(tab, book)
       choose(tab, "Name and size…")
       tab.type("Guest floors", "{floors}")
       tab.type("Rooms on each side", "{bays}")
       warning = tab.texts(css("dialog"))[0]
       tab.click("Save")
-      after = places(json.decode<Casebook>(tab.stored(:local, "casebook") else ""))
+      after = places(saved_case(tab))
       for at, before in places(book) {
         expect warning.contains(book.sources[at].name) == (after[at] != before)
       }
@@ -217,9 +205,7 @@ fn rescued(tab: BrowserTab) -> List<Text> {
 }
 
 test "an unreadable case can be downloaded at once, and after painting and a reload" {
-  tab = open_blank_tab()
-  tab.store(:local, "casebook", "not a case")
-  tab.visit("/")
+  tab = open_saved("not a case")
   expect rescued(tab) == ["not a case"]
   expect tab.has_text(css(".page > .alert"), "choose “Save the unreadable case” in the Hotel menu")
   tab.click(tile(502))
@@ -266,7 +252,7 @@ test "every unreadable case stays in reach, letter for letter, whatever saves ov
       else => office.click(tile(203))
     }
 
-    expect tab.stored(:local, "casebook") != text
+    expect saved_text(tab) != text
     expect rescued(tab).sorted() == expected
   }
 
@@ -318,7 +304,7 @@ test "whatever has happened, the warning calls just the untouched example the ex
           damages += 1
           tab.store(:local, "casebook", "damage {damages}")
         }
-        :save_inn => tab.store(:local, "casebook", json.encode(inn()))
+        :save_inn => store_case(tab, inn())
         :erase_storage => tab.store(:local, "casebook", none)
         :reload => tab.reload()
         :fill_storage => tab.set_storage_full(true)

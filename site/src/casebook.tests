@@ -1,50 +1,50 @@
 import ./building { Spot }
-import ./fixtures { march, painted, pump_in, room }
+import ./fixtures { march_2026, painted, pump_in, room }
 
-fn inn() -> Casebook {
+fn small_case() -> Casebook {
   var book = Casebook("Inn", Building { floors: 3, bays: 4 })
-  book.paint(march(1), [room(101), room(307)], :disturbed)
-  book.paint(march(2), [room(101)], :quiet)
+  book.paint(march_2026(1), [room(101), room(307)], :disturbed)
+  book.paint(march_2026(2), [room(101)], :quiet)
   book.put_source(pump_in(307, 40, off: [2]))
   book
 }
 
 test "a room has one mark a night, which can be painted over or erased" {
-  var book = inn()
-  book.paint(march(1), [room(101), room(101), room(901)], :empty)
-  book.paint(march(1), [room(307)], none)
+  var book = small_case()
+  book.paint(march_2026(1), [room(101), room(101), room(901)], :empty)
+  book.paint(march_2026(1), [room(307)], none)
   expect book.marks == painted([(1, 101, :empty), (2, 101, :quiet)])
-  expect book.last_painted_night() == march(2)
-  book.clear_night(march(2))
+  expect book.last_painted_night() == march_2026(2)
+  book.clear_night(march_2026(2))
   expect book.marks == painted([(1, 101, :empty)])
 }
 
 test "the rest of a floor is marked quiet, but not its complaints or its empty rooms" {
-  var book = inn()
-  book.paint(march(1), [room(102)], :empty)
-  book.paint(march(1), [room(103)], :quiet)
-  book.paint(march(2), [room(104)], :disturbed)
+  var book = small_case()
+  book.paint(march_2026(1), [room(102)], :empty)
+  book.paint(march_2026(1), [room(103)], :quiet)
+  book.paint(march_2026(2), [room(104)], :disturbed)
   var by_hand = copy book
-  by_hand.paint(march(1), [104, 105, 106, 107, 108].map(room), :quiet)
-  expect book.mark_rest_quiet(march(1), 1) == 5
+  by_hand.paint(march_2026(1), [104, 105, 106, 107, 108].map(room), :quiet)
+  expect book.mark_rest_quiet(march_2026(1), 1) == 5
   expect book == by_hand
 
-  // Nothing is left on that floor, and the inn has no fourth.
-  expect book.mark_rest_quiet(march(1), each(1, 4)) == 0
+  // Nothing is left on that floor, and there is no fourth.
+  expect book.mark_rest_quiet(march_2026(1), each(1, 4)) == 0
   expect book == by_hand
 }
 
 test "a source is switched for one night at a time" {
-  var book = inn()
-  book.set_active(307, march(1), false)
-  book.set_active(307, march(2), true)
+  var book = small_case()
+  book.set_active(307, march_2026(1), false)
+  book.set_active(307, march_2026(2), true)
   expect book.sources == [pump_in(307, 40, off: [1])]
   book.remove_source(307)
   expect book.sources.is_empty()
 }
 
 test "a smaller building drops marks, and keeps its sources" {
-  var book = inn()
+  var book = small_case()
   book.put_source(Source { ..pump_in(101, 50), spot: Spot { level: 4, bay: 1, row: :back } })
   book.rebuild(Building { floors: 2, bays: 3 })
   expect book.marks == painted([(1, 101, :disturbed), (2, 101, :quiet)])
@@ -53,28 +53,29 @@ test "a smaller building drops marks, and keeps its sources" {
 }
 
 test "a casebook reads back, unless it has a mark outside its building" {
-  text = json.encode(inn())
-  expect json.try_decode<Casebook>(text) == inn()
+  text = json.encode(small_case())
+  expect json.try_decode<Casebook>(text) == small_case()
   expect json.try_decode<Casebook>(text.replace(`"floor":3`, `"floor":4`)) is none
 }
 
 test "a case that the first release saved is read as measured, and written with just that added" {
   text = `{"hotel":"Inn","is_example":false,"building":{"floors":3,"bays":4},"sources":[{"id":307,"name":"Pump 307","kind":"pump","spot":{"level":3,"bay":4,"row":"front"},"loudness":40,"nights_off":["2026-03-02"]}],"marks":[[{"night":"2026-03-01","room":{"floor":1,"bay":1,"is_front":true}},"disturbed"],[{"night":"2026-03-01","room":{"floor":3,"bay":4,"is_front":true}},"disturbed"],[{"night":"2026-03-02","room":{"floor":1,"bay":1,"is_front":true}},"quiet"]],"highest_id":307}`
-  expect json.try_decode<Casebook>(text) == inn()
-  expect json.encode(inn()) == text.replace(`["2026-03-02"]`, `["2026-03-02"],"is_measured":true`)
+  expect json.try_decode<Casebook>(text) == small_case()
+  expect json.encode(small_case())
+    == text.replace(`["2026-03-02"]`, `["2026-03-02"],"is_measured":true`)
   expect json.try_decode<Casebook>(`{"hotel":"Inn","building":{"floors":3,"bays":4}}`)
-    == Casebook("Inn", inn().building)
+    == Casebook("Inn", small_case().building)
 }
 
 test "a case file is refused if it has a 31st source" {
   count = each(30, 31)
   sources = List.filled_by(count, id => Source { ..pump_in(101, 40), id })
-  text = json.encode(SavedCase { ..inn().stand_in(), sources })
+  text = json.encode(SavedCase { ..small_case().stand_in(), sources })
   expect (json.try_decode<Casebook>(text) is none) == (count == 31)
 }
 
 test "a case file is refused if two sources share an id, or one is outside or too loud" {
-  var book = inn()
+  var book = small_case()
   book.put_source(pump_in(101, 50))
   (good, bad) =
     each((`"id":101`, `"id":307`), (`"level":3`, `"level":5`), (`"loudness":50`, `"loudness":91`))
@@ -83,7 +84,7 @@ test "a case file is refused if two sources share an id, or one is outside or to
 }
 
 test "a source is refused outside the building, or past the limit" {
-  var book = inn()
+  var book = small_case()
   expect book.put_source(pump_in(109, 40)) fails Refusal.outside_building
   for _ in 1..30 {
     book.put_source(Source { ..pump_in(101, 40), id: book.unused_id() })
@@ -94,9 +95,9 @@ test "a source is refused outside the building, or past the limit" {
   expect book.sources.size == 30 and book.sources[0].loudness == 60
 }
 
-// The inn, as a file that somebody has edited to have these ids.
-fn edited_inn(highest_id: Int, pump_id: Int) -> Casebook {
-  text = json.encode(inn())
+// The small case, as a file that somebody has edited to have these ids.
+fn edited_case(highest_id: Int, pump_id: Int) -> Casebook {
+  text = json.encode(small_case())
     .replace(`"highest_id":307`, "\"highest_id\":{highest_id}")
     .replace(`"id":307`, "\"id\":{pump_id}")
   json.try_decode<Casebook>(text) else panic("the edited file was refused")
@@ -105,7 +106,7 @@ fn edited_inn(highest_id: Int, pump_id: Int) -> Casebook {
 test "a case file with extreme ids can still be filled with sources" {
   (least, most) = (Int.min_value(), Int.max_value())
   highest_id = each(most, most - 1, most - 20, most - 40, least, -1)
-  var book = edited_inn(highest_id, each(1, most, least))
+  var book = edited_case(highest_id, each(1, most, least))
   expect book.highest_id == highest_id
   for _ in 1..max_sources {
     book.put_source(Source { ..pump_in(101, 40), id: book.unused_id() })
@@ -116,7 +117,7 @@ test "a case file with extreme ids can still be filled with sources" {
 }
 
 test "a removed source's id isn't given out again, even if the file's highest_id was too low" {
-  var book = edited_inn(each(0, 1), 1)
+  var book = edited_case(each(0, 1), 1)
   book.remove_source(1)
   expect book.unused_id() == 2
 }

@@ -1,8 +1,10 @@
 // Which rooms a drag with the mouse paints.
 import random
 import test_tabs { BoundingBox, css, wait }
-import ./building { Building }
-import ./steps { blank, february, inn, open_case, rooms_marked, tile }
+import ./fixtures { february_2027 }
+import ./hotels { blank, inn_resized }
+import ./readings { rooms_marked }
+import ./steps { Place, open_case, tile }
 
 with test_tabs
 
@@ -23,9 +25,6 @@ test "a drag in a single jump paints every room on its way, as one step to undo"
   expect tab.count(css(".room[data-mark]")) == 0 and tab.is_disabled("Undo")
 }
 
-// In pixels, from the window's top left corner.
-type Place = (F64, F64)
-
 // Whether some point of a line is at least `depth` inside a room. Each row of the room's pixels
 // starts `lean` to the left of the one above.
 fn goes_into(box: BoundingBox, lean: F64, from: Place, to: Place, depth: F64) -> Bool {
@@ -43,9 +42,8 @@ fn goes_into(box: BoundingBox, lean: F64, from: Place, to: Place, depth: F64) ->
 test "a drag with any turns paints just the rooms that it crosses, on a desk or a phone" {
   set_time_limit(120s)
   (width, lean) = each((1280, 0.5317), (390, 0.0))
-  var book = inn()
-  book.rebuild(Building { floors: 3, bays: 10 })
-  for day in 27..=28 { book.clear_night(february(day)) }
+  var book = inn_resized(3, 10)
+  for day in 27..=28 { book.clear_night(february_2027(day)) }
   tab = open_case(book)
   tab.resize(width, 900)
   (numbers, boxes) = (tab.texts(css(".room .tag")), tab.bounding_boxes(css(".room")))

@@ -1,4 +1,4 @@
-import ./fixtures { painted, pump_in, unmeasured }
+import ./fixtures { Day, painted, pump_in, unmeasured }
 
 fn loudnesses(group: [Source], marks: Marks) -> List<Int> {
   fit(group, marks).sources.map(source => Int(source.loudness))
@@ -34,7 +34,6 @@ test "a pair is fitted together, and a tie leaves the first source the softer" {
 }
 
 // These are small, so that generated sources and marks often meet.
-type Day = Int where 1 <= it <= 3
 type Storey = Int where 1 <= it <= 4
 type Door = Int where 1 <= it <= 10
 

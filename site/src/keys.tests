@@ -1,6 +1,7 @@
-import json
 import test_tabs { css }
-import ./steps { inn, open_inn, rooms_marked, tile }
+import ./hotels { inn }
+import ./readings { rooms_marked }
+import ./steps { open_inn, store_case, tile }
 
 with test_tabs
 
@@ -31,7 +32,7 @@ test "no key but Escape drops a stroke that's under way" {
   set_time_limit(120s)
   tab = open_inn()
   for key in ["enter", "space", "tab", "right", "q", "x", "ctrl+z", "ctrl+shift+z"] {
-    tab.store(:local, "casebook", json.encode(inn()))
+    store_case(tab, inn())
     tab.press("d")
     expect rooms_marked(tab, :disturbed) == "101 102 111 212"
     tab.hover(tile(202))

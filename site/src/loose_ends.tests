@@ -1,5 +1,6 @@
 import test_tabs { BrowserTab, css, open_tab, wait }
-import ./steps { loud_rooms, open_inn, tile }
+import ./readings { loud_rooms }
+import ./steps { open_inn, pick_row, tile }
 
 with test_tabs
 
@@ -15,7 +16,7 @@ test "each unexplained complaint and false alarm is listed, with its reason" {
   ]
   expect tab.texts(css(".false-alarms :is(.date, .stay)")) == ["Sun, Feb 28", "103"]
   expect tab.texts(css(".room:has(.flag) span")) == ["212", "?", "103", "!"]
-  tab.click(css(".row-link", text: "Bar"))
+  pick_row(tab, "Bar")
   expect tab.texts(css(".unexplained .stay")) == ["101", "102", "212", "101"]
   expect tab.count(css(".false-alarms")) == 0
 }

@@ -1,5 +1,7 @@
 import test_tabs { BrowserTab, css, open_tab }
-import ./steps { blank, open_case, rooms_marked, tile }
+import ./hotels { blank }
+import ./readings { rooms_marked }
+import ./steps { open_case, tile }
 
 with test_tabs
 

@@ -1,55 +1,17 @@
 // A second press, which was meant for a button and lands on whatever is there by then.
-import json
-import test_tabs { BoundingBox, BrowserTab, css, open_blank_tab, open_tab, role, wait }
-import ./building { Building }
-import ./casebook { Casebook }
-import ./fixtures { room }
-import ./steps { blank, february, inn, open_inn, rooms_marked, tile }
+import test_tabs { BoundingBox, BrowserTab, css, open_tab, role, wait }
+import ./fixtures { february_2027, room }
+import ./hotels { blank, inn_resized }
+import ./readings { rooms_marked, saved_text }
+import ./steps { Device, Place, middle_of, open_case, open_inn, press_at, tile }
 
 with test_tabs
-
-// In pixels, from the window's top left corner.
-type Place = (F64, F64)
-
-fn middle_of(tab: BrowserTab, target: Str) -> Place {
-  box = tab.bounding_box(target)
-  (box.x + box.width / 2.0, box.y + box.height / 2.0)
-}
-
-type Pointer = mouse | finger
-
-fn press_at(tab: BrowserTab, place: Place, pointer: Pointer, held: Duration = 0s) {
-  page = tab.bounding_box(css("html"))
-  (x, y) = (place.0 - page.x, place.1 - page.y)
-  match pointer {
-    :mouse => {
-      tab.point_at(css("html"), x, y)
-      tab.pointer_down()
-      wait(held)
-      tab.pointer_up()
-    }
-    :finger => {
-      tab.finger_down(css("html"), x, y)
-      wait(held)
-      tab.finger_up()
-    }
-  }
-}
-
-fn open_on_phone(book: Casebook) -> BrowserTab {
-  tab = open_blank_tab()
-  tab.add_touch_screen()
-  tab.resize(390, 800)
-  tab.store(:local, "casebook", json.encode(book))
-  tab.visit("/")
-  tab
-}
 
 test "a second tap on More to the right doesn't paint the room that was under it" {
   set_time_limit(120s)
   var book = blank(10, 20)
-  book.paint(february(28), [room(836)], :disturbed)
-  tab = open_on_phone(book)
+  book.paint(february_2027(28), [room(836)], :disturbed)
+  tab = open_case(book, on_phone: true)
   tab.click("Quiet")
   tab.scroll_by(css("html"), 0.0, 700.0)
   wait(1s)
@@ -82,10 +44,9 @@ test "rooms can be painted at once after a brush is chosen" {
 
 // A tall hotel with a complaint on each night of the week, so that any night can be cleared.
 fn open_tower() -> BrowserTab {
-  var book = inn()
-  book.rebuild(Building { floors: 9, bays: 6 })
-  for day in 23..=28 { book.paint(february(day), [room(101)], :disturbed) }
-  open_on_phone(book)
+  var book = inn_resized(9, 6)
+  for day in 23..=28 { book.paint(february_2027(day), [room(101)], :disturbed) }
+  open_case(book, on_phone: true)
 }
 
 // Scrolls the page until the target is level with a place, as a button's work might.
@@ -95,12 +56,10 @@ fn bring_level(tab: BrowserTab, target: Str, place: Place) {
   expect (middle_of(tab, target).1 - place.1).abs() < 2.0
 }
 
-fn saved(tab: BrowserTab) -> Text? { tab.stored(:local, "casebook") }
-
 test "nothing that changes marks takes a press that's both soon after a button's and near it" {
   set_time_limit(120s)
   target = each(tile(806), "Rest slept well on floor 8", "Clear night")
-  pointer = each(Pointer.mouse, :finger)
+  device = each(Device.mouse, :finger)
   tab = open_tower()
   for (gap, drift, held, is_meant) in [
     (50ms, 0.0, 0s, false),
@@ -111,14 +70,14 @@ test "nothing that changes marks takes a press that's both soon after a button's
     // The first press is on a night's button.
     tab.scroll_by(css("html"), 0.0, -2000.0)
     wait(1s)
-    before = saved(tab)
+    before = saved_text(tab)
     first = (middle_of(tab, target).0, middle_of(tab, css(".week")).1)
-    press_at(tab, first, pointer)
+    press_at(tab, first, device)
     second = (first.0, first.1 - drift)
     bring_level(tab, target, second)
     wait(gap - 50ms)
-    press_at(tab, second, pointer, held: held)
-    expect (saved(tab) != before) == is_meant
+    press_at(tab, second, device, held: held)
+    expect (saved_text(tab) != before) == is_meant
     if is_meant { tab.press("ctrl+z") }
   }
 }
@@ -142,12 +101,12 @@ test "whatever the button, a second press paints no room, and nor does a Space a
 
   // Two of them open a form.
   if tab.is_visible("Cancel") { tab.press("escape") }
-  before = saved(tab)
+  before = saved_text(tab)
   bring_level(tab, tile(302), place)
   expect tab.bounding_boxes(css(".room")).any(box => box.overlaps(dot_at(place)))
   press_at(tab, place, :mouse)
   tab.press("space")
-  expect saved(tab) == before
+  expect saved_text(tab) == before
 }
 
 fn dot_at(place: Place) -> BoundingBox {

@@ -1,5 +1,5 @@
 import ./evidence { Mark }
-import ./fixtures { march, painted, pump_in, room, stay, unmeasured }
+import ./fixtures { Day, march_2026, painted, pump_in, room, stay, unmeasured }
 
 fn fits(candidates: [Candidate]) -> List<Text> {
   candidates.map(candidate => "{candidate.name()}: {candidate.tally.fit()}")
@@ -92,7 +92,6 @@ test "a fitted pair needs no margin when no single source explains anything" {
 }
 
 // These are small, so that generated sources and marks often meet.
-type Day = Int where 1 <= it <= 3
 type Number = Int where 101 <= it <= 108
 type Soft = Int where 30 <= it <= 50
 
@@ -101,7 +100,9 @@ fn model_is_loud(sources: [Source], day: Int, number: Int) -> Bool {
   var power = 0.0
   for source in sources {
     level = source.loudness - source.route_to(room(number).spot()).loss()
-    if level >= 0 and not source.nights_off.has(march(day)) { power += 10.0.pow(F64(level) / 10.0) }
+    if level >= 0 and not source.nights_off.has(march_2026(day)) {
+      power += 10.0.pow(F64(level) / 10.0)
+    }
   }
 
   power > 999.999

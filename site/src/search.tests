@@ -1,9 +1,6 @@
-import ./evidence { Mark, Stay }
 import ./example { example_case }
-import ./fixtures { march, painted, pump_in }
-import ./source { would_disturb }
+import ./fixtures { Day, march_2026, painted, pump_in }
 
-type Day = Int where 1 <= it <= 3
 type Number = Int where 101 <= it <= 140
 
 test "tuning finds what trying every loudness does" (
@@ -25,8 +22,8 @@ test "a hidden source is found from the rooms that it disturbs" {
   hidden = pump_in(each(307, 410, 205), 46)
   marks = Map.of(building.rooms(), room => {
     (
-      Stay { night: march(1), room },
-      if would_disturb([hidden], room, march(1)) { Mark.disturbed } else { :quiet },
+      Stay { night: march_2026(1), room },
+      if would_disturb([hidden], room, march_2026(1)) { Mark.disturbed } else { :quiet },
     )
   })
 
@@ -50,7 +47,7 @@ test "the search takes the softest source that fits, and empty rooms don't steer
 }
 
 test "the example's pump would be found to within a bay if nobody had marked it" {
-  book = example_case(march(9))
+  book = example_case(march_2026(9))
   bar = book.sources.filter(source => source.kind == :bar)
   guess = locate(bar, book.marks, book.building) else panic("there are complaints to explain")
 

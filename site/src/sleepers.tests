@@ -1,9 +1,11 @@
 import test_tabs { BrowserTab, css, role }
 import ./building { Building, Spot, basement }
 import ./casebook { Casebook }
-import ./fixtures { pump_in, room }
+import ./fixtures { february_2027, pump_in, room }
+import ./hotels { annex, inn }
+import ./readings { key_tags }
 import ./source { Source }
-import ./steps { annex, february, inn, open_case, open_inn, tile }
+import ./steps { open_case, open_inn, pick_row, tile }
 
 with test_tabs
 
@@ -12,7 +14,7 @@ test "the rooms are offered with their quiet nights and tonight's level" {
   tab.click("Show all 8 rooms")
 
   // 108 was empty on both nights, and 112, 210 and 211 are beside the complaint from 212.
-  expect tab.texts(css(".sleepers li > *")).chunks(3).map(parts => parts.join(", ")) == [
+  expect key_tags(tab) == [
     "206, 2 quiet nights, 19 dB",
     "208, Unconfirmed, 18 dB",
     "110, Unconfirmed, 21 dB",
@@ -45,7 +47,7 @@ test "the advice doesn't depend on the candidate or the night that's showing" {
   tab.click(css(".sleepers button"))
   before = tab.texts(css(".sleepers li"))
   expect tab.texts(css(".sleepers strong")).has("109")
-  tab.click(css(".row-link", text: "Fan"))
+  pick_row(tab, "Fan")
   tab.click("Sat, Feb 27: 1 disturbed")
   expect tab.texts(css(".sleepers li")) == before
 }
@@ -68,8 +70,8 @@ fn open_loud_pump() -> BrowserTab {
   var book = Casebook("The Lodge", Building { floors: 2, bays: 6 })
   spot = Spot { level: basement, bay: 1, row: :corridor }
   book.put_source(Source { id: 1, name: "Pump", kind: :pump, spot, loudness: 90 })
-  book.paint(february(28), [room(105)], :disturbed)
-  book.paint(february(28), [room(111), room(212)], :quiet)
+  book.paint(february_2027(28), [room(105)], :disturbed)
+  book.paint(february_2027(28), [room(111), room(212)], :quiet)
   tab = open_case(book)
   tab.click("Pump active on Mon, Mar 1")
   tab.click(css(".sleepers button"))
@@ -134,7 +136,7 @@ test "the panel doubts no explanation when there isn't one" {
 // Every offer, with its level.
 fn all_offers(tab: BrowserTab) -> List<Text> {
   if tab.has_text(css(".sleepers"), "Show all") { tab.click(css(".sleepers button")) }
-  tab.texts(css(".sleepers li > *")).chunks(3).map(parts => "{parts[0]}: {parts[2]}")
+  key_tags(tab).map(tag => "{tag.cut(',').0}:{tag.cut_last(',').1 else ""}")
 }
 
 test "a suspect that's fitted louder than its setting counts at that, whichever row is picked" {
@@ -161,7 +163,7 @@ test "a suspect that's fitted softer than its setting still counts at its settin
 
 test "a suspect counts at its fitted loudness even when the explanation is in doubt" {
   var book = annex(pump_setting: 47)
-  book.paint(february(28), [109, 205, 301].map(room), :empty)
+  book.paint(february_2027(28), [109, 205, 301].map(room), :empty)
   tab = open_case(book)
   expect tab.has_text(css(".sleepers .alert"), "until a room is confirmed quiet")
   expect all_offers(tab).sorted()

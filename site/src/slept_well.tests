@@ -1,17 +1,15 @@
 // The button that records a floor's morning round.
 import json
-import test_tabs { BrowserTab, css, wait }
-import ./building { Building, max_bays, max_floors }
-import ./fixtures { room }
-import ./steps { annex, february, inn, open_case, open_inn, rooms_marked, tile }
+import test_tabs { css, wait }
+import ./building { max_bays, max_floors }
+import ./fixtures { february_2027, room }
+import ./hotels { annex, inn, inn_resized }
+import ./readings { key_tags, rooms_marked, saved_text }
+import ./steps { open_case, open_inn, tile }
 
 with test_tabs
 
 fn button(floor: Int) -> Text { "Rest slept well on floor {floor}" }
-
-fn offers(tab: BrowserTab) -> List<Text> {
-  tab.texts(css(".sleepers li > *")).chunks(3).map(parts => parts.join(", "))
-}
 
 test "a press marks the rest of the floor quiet, keeps its complaint, and is one step to undo" {
   tab = open_inn()
@@ -22,7 +20,7 @@ test "a press marks the rest of the floor quiet, keeps its complaint, and is one
   expect rooms_marked(tab, :disturbed) == "101 102 111 212"
   expect tab.is_disabled(button(2)) and tab.is_enabled(button(1))
   expect tab.texts(css(".verdict :is(h2, .dial)")) == ["Pump + Bar", "50% fit"]
-  expect offers(tab) == [
+  expect key_tags(tab) == [
     "206, 2 quiet nights, 19 dB",
     "208, 1 quiet night, 18 dB",
     "209, 1 quiet night, 21 dB",
@@ -30,7 +28,7 @@ test "a press marks the rest of the floor quiet, keeps its complaint, and is one
   ]
 
   tab.click("Undo")
-  expect tab.stored(:local, "casebook") == json.encode(inn())
+  expect saved_text(tab) == json.encode(inn())
   expect rooms_marked(tab, :quiet) == "103 107 206"
   expect tab.is_disabled("Undo") and tab.is_enabled(button(2))
   tab.click("Redo")
@@ -65,7 +63,7 @@ test "a quiet floor tells the suspects apart" {
   expect tab.is_visible("Marked 11 rooms quiet on floor 3.")
   expect tab.texts(css(".suspects :is(.row-link, .fitted, .fit)"))
     == ["Pump", "at 59 dB", "100%", "Ice machine", "at 40 dB", "50%"]
-  expect offers(tab) == [
+  expect key_tags(tab) == [
     "311, 1 quiet night, 8 dB",
     "312, 1 quiet night, 8 dB",
     "309, 1 quiet night, 12 dB",
@@ -121,7 +119,7 @@ test "an Enter that's held down doesn't go on to paint a room" {
   expect rooms_marked(tab, :disturbed) == "101 102 111 212"
   expect rooms_marked(tab, :quiet) == "103 107 201 202 203 204 205 206 207 208 209 210 211"
   tab.press("ctrl+z")
-  expect tab.stored(:local, "casebook") == json.encode(inn())
+  expect saved_text(tab) == json.encode(inn())
 }
 
 test "only the guest floors have a button, which is disabled while a source's form is open" {
@@ -136,13 +134,13 @@ test "only the guest floors have a button, which is disabled while a source's fo
 test "a press keeps a complaint that another tab has only just saved" {
   tab = open_inn()
   var book = inn()
-  book.paint(february(28), [room(202)], :disturbed)
+  book.paint(february_2027(28), [room(202)], :disturbed)
   tab.store(:local, "casebook", json.encode(book), is_heard: false)
   tab.click(button(2))
   expect tab.is_visible("Marked 9 rooms quiet on floor 2.")
   expect rooms_marked(tab, :disturbed) == "101 102 111 202 212"
   tab.click("Undo")
-  expect tab.stored(:local, "casebook") == json.encode(book)
+  expect saved_text(tab) == json.encode(book)
 }
 
 test "a press keeps a complaint that's still being painted" {
@@ -171,9 +169,8 @@ test "each button can be pressed, and covers nothing, on a desk or a phone" {
 
 test "a press reaches the rooms that are out of sight in the largest hotel" {
   set_time_limit(120s)
-  var book = inn()
-  book.rebuild(Building { floors: max_floors, bays: max_bays })
-  book.paint(february(28), [room(3039)], :disturbed)
+  var book = inn_resized(max_floors, max_bays)
+  book.paint(february_2027(28), [room(3039)], :disturbed)
   tab = open_case(book)
   tab.resize(390, 800)
   tab.click(button(30))

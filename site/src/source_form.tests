@@ -1,8 +1,9 @@
-import json
 import test_tabs { BrowserTab, css, open_tab }
 import ./fixtures { pump_in }
-import ./source { Kind, Source }
-import ./steps { annex, choose, inn, loud_rooms, open_case, open_inn, tile, unmeasured_sources }
+import ./hotels { annex, inn }
+import ./readings { loud_rooms, unmeasured_sources }
+import ./source { Source }
+import ./steps { choose, open_case, open_file, open_inn, pick_row, store_case, tile }
 
 with test_tabs
 
@@ -51,7 +52,7 @@ test "a source can be moved by its fields, and keeps the nights that were ticked
 
 test "removing the source that's picked goes back to the leader, and can be undone" {
   tab = open_inn()
-  tab.click(css(".row-link", text: "Bar"))
+  pick_row(tab, "Bar")
   tab.click("Change Bar")
   tab.click("Remove")
   expect tab.texts(css(".row-link")) == ["Pump", "Fan"]
@@ -171,9 +172,7 @@ test "a new source isn't measured, however it's added, and a reload or a file ke
   tab.click("Save a file")
   home = open_tab("/", browser: "home")
   expect home.count(css(".source")) == 6 and unmeasured_sources(home).is_empty()
-  home.add_file("inn.json", "application/json", tab.downloads()[0].body)
-  home.type(css("[type=file]"), "inn.json")
-  home.click("Replace")
+  open_file(home, tab.downloads()[0].body)
   expect home.count(css(".source")) == 4 and unmeasured_sources(home) == ["Hum"]
 }
 
@@ -218,7 +217,7 @@ test "a saved source keeps its loudness under another kind, measured or not" {
   tab.click("Save source")
   expect tab.texts(css(`[aria-label="Change Lobby bar"] small`)) == ["Ground · 54 dB"]
 
-  tab.store(:local, "casebook", json.encode(annex()))
+  store_case(tab, annex())
   tab.click("Change Pump")
   tab.type("Kind", "fan")
   tab.click("Save source")

@@ -1,105 +1,77 @@
-// What the page tests share. Their clock starts on the morning of Monday, March 1, 2027.
+// What a page test does to the page.
 import json
-import test_tabs { BrowserTab, css, open_blank_tab, role }
-import time { Date }
-import ./building { Bay, Building, Floor, Spot, basement }
+import test_tabs { BrowserTab, css, open_blank_tab, role, wait }
 import ./casebook { Casebook }
-import ./evidence { Mark }
-import ./fixtures { room }
-import ./source { Loudness, Source }
+import ./hotels { inn }
+
+pub fn open_saved(text: Str, on_phone: Bool = false) -> BrowserTab {
+  tab = open_blank_tab()
+  if on_phone {
+    tab.add_touch_screen()
+    tab.resize(390, 800)
+  }
+
+  tab.store(:local, "casebook", text)
+  tab.visit("/")
+  tab
+}
+
+pub fn open_case(book: Casebook, on_phone: Bool = false) -> BrowserTab {
+  open_saved(json.encode(book), on_phone: on_phone)
+}
+
+pub fn open_inn() -> BrowserTab { open_case(inn()) }
+
+// The page hears this as another tab's save.
+pub fn store_case(tab: BrowserTab, book: Casebook) {
+  tab.store(:local, "casebook", json.encode(book))
+}
+
+pub fn offer_file(tab: BrowserTab, contents: [u8]) {
+  tab.add_file("case.json", "application/json", contents)
+  tab.type(css("[type=file]"), "case.json")
+}
+
+pub fn open_file(tab: BrowserTab, contents: [u8]) {
+  offer_file(tab, contents)
+  tab.click("Replace")
+}
 
 pub fn tile(number: Int) -> Text { css("#room-{number}") }
 
+// Chooses an item of the Hotel menu.
 pub fn choose(tab: BrowserTab, item: Str) {
   tab.click(role(:button, "Hotel"))
   tab.click(item)
 }
 
-pub fn rooms_marked(tab: BrowserTab, mark: Mark) -> Text {
-  tab.texts(css(".room[data-mark={mark.name}] .tag")).sorted().join(" ")
+// Picks a row of the ranking.
+pub fn pick_row(tab: BrowserTab, name: Str) { tab.click(css(".row-link", text: name)) }
+
+// In pixels, from the window's top left corner.
+pub type Place = (F64, F64)
+
+pub fn middle_of(tab: BrowserTab, target: Str) -> Place {
+  box = tab.bounding_box(target)
+  (box.x + box.width / 2.0, box.y + box.height / 2.0)
 }
 
-pub fn loud_rooms(tab: BrowserTab) -> Text { tab.texts(css(".loud .tag")).sorted().join(" ") }
+pub type Device = mouse | finger
 
-pub fn unmeasured_sources(tab: BrowserTab) -> List<Text> {
-  tab.texts(css(".source:has(em) strong"))
+pub fn press_at(tab: BrowserTab, place: Place, device: Device, held: Duration = 0s) {
+  page = tab.bounding_box(css("html"))
+  (x, y) = (place.0 - page.x, place.1 - page.y)
+  match device {
+    :mouse => {
+      tab.point_at(css("html"), x, y)
+      tab.pointer_down()
+      wait(held)
+      tab.pointer_up()
+    }
+    :finger => {
+      tab.finger_down(css("html"), x, y)
+      wait(held)
+      tab.finger_up()
+    }
+  }
 }
-
-pub fn february(day: Int) -> Date { Date.of(2027, 2, day) else panic("not a day in February") }
-
-// A case that's small enough to work out by hand. The pump gives 35 dB to 101 and 102, and 31 dB to
-// 103 and 104, and was off on the 27th. The bar gives 32 dB to 111, and the fan disturbs nobody.
-pub fn inn() -> Casebook {
-  var book = Casebook("The Inn", Building { floors: 2, bays: 6 })
-  book.put_source(Source {
-    id: 1,
-    name: "Pump",
-    kind: :pump,
-    spot: Spot { level: 1, bay: 1, row: :corridor },
-    loudness: 40,
-  })
-
-  book.put_source(Source {
-    id: 2,
-    name: "Bar",
-    kind: :bar,
-    spot: Spot { level: 0, bay: 6, row: :front },
-    loudness: 40,
-  })
-
-  book.put_source(Source {
-    id: 3,
-    name: "Fan",
-    kind: :fan,
-    spot: Spot { level: 3, bay: 4, row: :front },
-    loudness: 34,
-  })
-
-  book.set_active(1, february(27), false)
-  book.paint(february(27), [room(101)], :disturbed)
-  book.paint(february(27), [room(206)], :quiet)
-  book.paint(february(27), [room(108)], :empty)
-  book.paint(february(28), [101, 102, 111, 212].map(room), :disturbed)
-  book.paint(february(28), [103, 107, 206].map(room), :quiet)
-  book.paint(february(28), [room(108)], :empty)
-  book
-}
-
-// Neither source is measured. The pump has to be 59 dB to reach all four complaints.
-pub fn annex(pump_setting: Loudness = 48) -> Casebook {
-  var book = Casebook("The Annex", Building { floors: 3, bays: 6 })
-  book.put_source(Source {
-    id: 1,
-    name: "Pump",
-    kind: :pump,
-    spot: Spot { level: basement, bay: 1, row: :corridor },
-    loudness: pump_setting,
-    is_measured: false,
-  })
-
-  book.put_source(Source {
-    id: 2,
-    name: "Ice machine",
-    kind: :ice_machine,
-    spot: Spot { level: 1, bay: 3, row: :corridor },
-    loudness: 40,
-    is_measured: false,
-  })
-
-  book.paint(february(28), [101, 103, 105, 201].map(room), :disturbed)
-  book.paint(february(28), [109, 205, 301].map(room), :quiet)
-  book
-}
-
-pub fn blank(floors: Floor, bays: Bay) -> Casebook {
-  Casebook("My hotel", Building { floors, bays })
-}
-
-pub fn open_case(book: Casebook) -> BrowserTab {
-  tab = open_blank_tab()
-  tab.store(:local, "casebook", json.encode(book))
-  tab.visit("/")
-  tab
-}
-
-pub fn open_inn() -> BrowserTab { open_case(inn()) }

@@ -1,8 +1,8 @@
-import json
 import random
 import test_tabs { BrowserTab, css, role }
-import ./casebook { Casebook }
-import ./steps { february, open_inn, rooms_marked, tile }
+import ./fixtures { february_2027 }
+import ./readings { rooms_marked, saved_case }
+import ./steps { open_inn, tile }
 
 with test_tabs
 
@@ -47,9 +47,11 @@ fn take_step(tab: BrowserTab, step: Step) {
 
 // The steps change only this night's marks and the pump's tick.
 fn is_all_saved(tab: BrowserTab) -> Bool {
-  saved = json.decode<Casebook>(tab.stored(:local, "casebook") else "")
-  tab.count(css(".room[data-mark]")) == saved.marks.count((stay, _) => stay.night == february(28))
-    and tab.is_checked("Pump active on Sun, Feb 28") == saved.sources[0].is_active(february(28))
+  saved = saved_case(tab)
+  tab.count(css(".room[data-mark]"))
+      == saved.marks.count((stay, _) => stay.night == february_2027(28))
+    and tab.is_checked("Pump active on Sun, Feb 28")
+      == saved.sources[0].is_active(february_2027(28))
 }
 
 // A tab is slow to open, so this takes one long random walk, and not many short ones.

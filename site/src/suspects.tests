@@ -1,21 +1,19 @@
-import test_tabs { BrowserTab, css }
-import ./source { Source }
-import ./steps { choose, february, inn, loud_rooms, open_case, open_inn, tile }
+import test_tabs { css }
+import ./fixtures { february_2027 }
+import ./hotels { inn }
+import ./readings { loud_rooms, ranking_counts }
+import ./steps { choose, open_case, open_inn, pick_row, tile }
 
 with test_tabs
-
-fn rows(tab: BrowserTab) -> List<Text> {
-  tab.texts(css(".suspects td")).chunks(5).map(cells => cells.join(" | "))
-}
 
 test "the ranking has each candidate's fit and counts" {
   tab = open_inn()
   singles: List<Text> = ["Pump | 33% | 2 | 3 | 1", "Bar | 20% | 1 | 4 | 0", "Fan | 0% | 0 | 5 | 0"]
-  expect rows(tab) == ["Pump + Bar | 50% | 3 | 2 | 1"] + singles
+  expect ranking_counts(tab) == ["Pump + Bar | 50% | 3 | 2 | 1"] + singles
   tab.click("Singles")
-  expect rows(tab) == singles
+  expect ranking_counts(tab) == singles
   tab.click("All pairs")
-  expect rows(tab) == [
+  expect ranking_counts(tab) == [
     "Pump + Bar | 50% | 3 | 2 | 1",
     "Pump + Fan | 33% | 2 | 3 | 1",
     "Bar + Fan | 20% | 1 | 4 | 0",
@@ -27,7 +25,7 @@ test "picking a candidate shows its verdict and its sound" {
   expect tab.texts(css(".verdict :is(h2, p)"))
     == ["Best explanation", "Pump + Bar", "50% fit", "3 explained + 2 unexplained = 5 complaints"]
   expect loud_rooms(tab) == "101 102 103 104 111"
-  tab.click(css(".row-link", text: "Bar"))
+  pick_row(tab, "Bar")
   expect tab.texts(css(".sum")) == ["1 explained + 4 unexplained = 5 complaints"]
   expect loud_rooms(tab) == "111"
   tab.click("Back to the best")
@@ -40,14 +38,14 @@ test "a pick doesn't pass to a source of the case that an Undo brings back" {
   tab = open_inn()
   choose(tab, "Open the example")
   tab.click("Replace")
-  tab.click(css(".row-link", text: "Lobby bar"))
+  pick_row(tab, "Lobby bar")
   tab.click("Undo")
   expect tab.texts(css(".verdict :is(.standing, h2)")) == ["Best explanation", "Pump + Bar"]
 }
 
 test "a pick outlasts a change to its source" {
   tab = open_inn()
-  tab.click(css(".row-link", text: "Bar"))
+  pick_row(tab, "Bar")
   tab.click("Change Bar")
   tab.type("Name", "Terrace")
   tab.click(tile(109))
@@ -57,13 +55,13 @@ test "a pick outlasts a change to its source" {
 
 test "an empty room in earshot changes nothing, and a quiet one counts against the source" {
   tab = open_inn()
-  before = rows(tab)
+  before = ranking_counts(tab)
   tab.click("Empty")
   tab.click(tile(104))
-  expect rows(tab) == before
+  expect ranking_counts(tab) == before
   tab.click("Quiet")
   tab.click(tile(104))
-  expect rows(tab)[0] == "Pump + Bar | 42% | 3 | 2 | 2"
+  expect ranking_counts(tab)[0] == "Pump + Bar | 42% | 3 | 2 | 2"
   expect tab.has_text(css(".doubt"), "Even this fits poorly.")
 }
 
@@ -77,12 +75,13 @@ test "the verdict says so when the evidence can't tell two candidates apart" {
 test "nothing is named as the explanation if every source was off" {
   var book = inn()
   for id in 1..=3 {
-    for day in 27..=28 { book.set_active(id, february(day), false) }
+    for day in 27..=28 { book.set_active(id, february_2027(day), false) }
   }
 
   tab = open_case(book)
   expect tab.texts(css(".standing")) == ["No suspect explains anything"]
-  expect rows(tab) == ["Pump | 0% | 0 | 5 | 0", "Bar | 0% | 0 | 5 | 0", "Fan | 0% | 0 | 5 | 0"]
+  expect ranking_counts(tab)
+    == ["Pump | 0% | 0 | 5 | 0", "Bar | 0% | 0 | 5 | 0", "Fan | 0% | 0 | 5 | 0"]
   expect tab.texts(css(".unexplained .stay")) == ["101", "102", "111", "212", "101"]
 
   // No loudness makes up for having been off.

@@ -1,6 +1,7 @@
 import test_tabs { BrowserTab, css, open_tab, wait }
-import ./building { Building, max_bays }
-import ./steps { choose, inn, open_case, open_inn, tile }
+import ./building { max_bays }
+import ./hotels { inn_resized }
+import ./steps { choose, open_case, open_inn, tile }
 
 with test_tabs
 
@@ -42,9 +43,7 @@ fn is_in_sight(tab: BrowserTab, number: Int) -> Bool {
 }
 
 test "a hotel that's cut off shows which way there's more, and goes there" {
-  var book = inn()
-  book.rebuild(Building { floors: 2, bays: max_bays })
-  tab = open_case(book)
+  tab = open_case(inn_resized(2, max_bays))
   tab.resize(each(1280, 390), 800)
   expect ways_to_more(tab) == ["More to the right"] and not is_in_sight(tab, 139)
   tab.scroll_by(css(".scroller"), 100.0, 0.0)

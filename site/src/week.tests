@@ -1,5 +1,6 @@
 import test_tabs { css, open_blank_tab, open_tab, wait }
-import ./steps { rooms_marked, tile }
+import ./readings { rooms_marked }
+import ./steps { tile }
 
 with test_tabs
 
