@@ -1,6 +1,8 @@
-import test_tabs { BrowserTab, css, open_tab, wait }
+import test_tabs { css }
+import ./fixtures { february_2027, room }
+import ./hotels { annex }
 import ./readings { loud_rooms }
-import ./steps { open_inn, pick_row, tile }
+import ./steps { open_case, open_inn, pick_row, tile }
 
 with test_tabs
 
@@ -41,62 +43,11 @@ test "the page suggests where a missing source would be, and saves nothing unask
   expect tab.count(css(".source")) == 3
 }
 
-test "Enter or Space after a loose end's button leaves its complaint in view, as it was" {
-  tab = open_tab("/")
-  tab.click("Quiet")
-  tab.press(",")
-  if each(true, false) {
-    tab.press_in("Show 218 on Sun, Feb 28", "enter")
-    tab.press("enter")
-  } else {
-    tab.click("Show 218 on Sun, Feb 28")
-    wait(5s)
-    tab.press("space")
-  }
-
-  expect tab.has_text(css(".stage h2"), "Sun, Feb 28")
-  box = tab.bounding_box("Room 218: disturbed, unexplained")
-  expect 0.0 <= box.y and box.y + box.height <= 800.0
-  expect tab.texts(css(".sum")) == ["33 explained + 1 unexplained = 34 complaints"]
-  tab.press("enter")
-  expect tab.is_visible("Room 218: quiet")
-}
-
-test "after a loose end's button, only a key that's meant for the room paints it" {
-  set_time_limit(120s)
-  tab = open_inn()
-  tab.click("Erase")
-  runs: List<(Text, Bool)> = [
-    ("", false),
-    ("enter", false),
-    ("space", false),
-    ("space space space", false),
-    ("shift+space", false),
-    ("held-enter", false),
-    ("held-space", false),
-    ("enter enter", true),
-    ("space enter", true),
-    ("x space", true),
-    ("right left enter", true),
-  ]
-
-  for (button, number) in [("Show 101 on Sat, Feb 27", 101), ("Show 103 on Sun, Feb 28", 103)] {
-    for (keys, paints) in runs {
-      tab.focus(button)
-      for key in [if number == 101 { "held-enter" } else { "space" }] + keys.words().list() {
-        press_or_hold(tab, key)
-      }
-
-      expect (tab.attribute(tile(number), "data-mark") is none) == paints
-      expect tab.is_enabled("Undo") == paints
-      if paints { tab.press("ctrl+z") }
-    }
-  }
-}
-
-fn press_or_hold(tab: BrowserTab, key: Str) {
-  held = key.strip_prefix("held-") else return tab.press(key)
-  tab.key_down(held)
-  for _ in 0..2 { tab.key_repeat(held) }
-  tab.key_up(held)
+test "the search for another source leaves out what the fitted loudness explains" {
+  var book = annex()
+  book.paint(february_2027(28), [room(312)], :disturbed)
+  tab = open_case(book)
+  pick_row(tab, "Pump")
+  tab.click("Where else could it come from?")
+  expect loud_rooms(tab) == "312"
 }

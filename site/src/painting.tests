@@ -1,7 +1,7 @@
-import test_tabs { BrowserTab, css, open_tab }
-import ./hotels { blank }
+import test_tabs { css, open_tab }
+import ./hotels { inn }
 import ./readings { rooms_marked }
-import ./steps { open_case, tile }
+import ./steps { open_inn, store_case, tile }
 
 with test_tabs
 
@@ -81,35 +81,37 @@ test "a finger that goes on to scroll paints nothing" {
   expect rooms_marked(tab, :disturbed) == at_first and tab.is_disabled("Undo")
 }
 
-type Gesture = tap | scroll_up | scroll_down | slide_sideways | two_fingers | pinch | interrupted
-
-fn make(tab: BrowserTab, gesture: Gesture, number: Int) {
-  tab.finger_down(tile(number), 20.0, 12.0)
-  match gesture {
-    :tap => {}
-    :scroll_up => tab.finger_move(tile(number), 20.0, -40.0)
-    :scroll_down => tab.finger_move(tile(number), 20.0, 60.0)
-    :slide_sideways => tab.finger_move(tile(number), 120.0, 12.0)
-    :two_fingers | :pinch => {
-      tab.finger_down(tile(210), 20.0, 12.0, finger: 2)
-      if gesture == :pinch { tab.finger_move(tile(212), 20.0, 12.0, finger: 2) }
-      tab.finger_up(finger: 2)
-    }
-    :interrupted => return tab.cancel_touch()
-  }
-
-  tab.finger_up()
+test "Escape drops a stroke that's under way" {
+  tab = open_inn()
+  tab.hover(tile(202))
+  tab.pointer_down()
+  tab.press("escape")
+  tab.pointer_up()
+  expect tab.is_visible("Room 202: not painted")
 }
 
-// test/glides.mjs has the touch that stops a glide.
-test "of all that a finger can do, only a tap paints, and it does so at once" {
+test "no key but Escape drops a stroke that's under way" {
   set_time_limit(120s)
-  tab = open_case(blank(2, 6))
-  tab.resize(390, 800)
-  for gesture in Gesture.all {
-    make(tab, gesture, 103)
-    make(tab, :tap, 105)
-    expect rooms_marked(tab, :disturbed) == if gesture == :tap { "103 105" } else { "105" }
-    while tab.is_enabled("Undo") { tab.press("ctrl+z") }
+  tab = open_inn()
+  for key in ["enter", "space", "tab", "right", "q", "x", "ctrl+z", "ctrl+shift+z"] {
+    store_case(tab, inn())
+    tab.press("d")
+    expect rooms_marked(tab, :disturbed) == "101 102 111 212"
+    tab.hover(tile(202))
+    tab.pointer_down()
+    tab.hover(tile(204))
+    tab.press(key)
+    tab.pointer_up()
+    expect rooms_marked(tab, :disturbed) == "101 102 111 202 204 212"
   }
+}
+
+test "a stroke stays on its own night if the night changes under it" {
+  tab = open_inn()
+  tab.hover(tile(202))
+  tab.pointer_down()
+  tab.press(",")
+  tab.hover(tile(204))
+  tab.pointer_up()
+  expect tab.is_visible("Sun, Feb 28: 5 disturbed") and tab.is_visible("Sat, Feb 27: 1 disturbed")
 }

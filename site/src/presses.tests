@@ -1,4 +1,4 @@
-// A second press, which was meant for a button and lands on whatever is there by then.
+// Which presses and keys paint, and which were meant for something else.
 import test_tabs { BoundingBox, BrowserTab, css, open_tab, role, wait }
 import ./fixtures { february_2027, room }
 import ./hotels { blank, inn_resized }
@@ -124,4 +124,97 @@ test "the key after Dismiss doesn't paint the room that gets the focus back" {
   expect rooms_marked(tab, :disturbed) == "101 102 111 212"
   tab.press("enter")
   expect rooms_marked(tab, :disturbed) == "101 102 111"
+}
+
+test "Enter or Space after a loose end's button leaves its complaint in view, as it was" {
+  tab = open_tab("/")
+  tab.click("Quiet")
+  tab.press(",")
+  if each(true, false) {
+    tab.press_in("Show 218 on Sun, Feb 28", "enter")
+    tab.press("enter")
+  } else {
+    tab.click("Show 218 on Sun, Feb 28")
+    wait(5s)
+    tab.press("space")
+  }
+
+  expect tab.has_text(css(".stage h2"), "Sun, Feb 28")
+  box = tab.bounding_box("Room 218: disturbed, unexplained")
+  expect 0.0 <= box.y and box.y + box.height <= 800.0
+  expect tab.texts(css(".sum")) == ["33 explained + 1 unexplained = 34 complaints"]
+  tab.press("enter")
+  expect tab.is_visible("Room 218: quiet")
+}
+
+test "after a loose end's button, only a key that's meant for the room paints it" {
+  set_time_limit(120s)
+  tab = open_inn()
+  tab.click("Erase")
+  runs: List<(Text, Bool)> = [
+    ("", false),
+    ("enter", false),
+    ("space", false),
+    ("space space space", false),
+    ("shift+space", false),
+    ("held-enter", false),
+    ("held-space", false),
+    ("enter enter", true),
+    ("space enter", true),
+    ("x space", true),
+    ("right left enter", true),
+  ]
+
+  for (button, number) in [("Show 101 on Sat, Feb 27", 101), ("Show 103 on Sun, Feb 28", 103)] {
+    for (keys, paints) in runs {
+      tab.focus(button)
+      for key in [if number == 101 { "held-enter" } else { "space" }] + keys.words().list() {
+        press_or_hold(tab, key)
+      }
+
+      expect (tab.attribute(tile(number), "data-mark") is none) == paints
+      expect tab.is_enabled("Undo") == paints
+      if paints { tab.press("ctrl+z") }
+    }
+  }
+}
+
+fn press_or_hold(tab: BrowserTab, key: Str) {
+  held = key.strip_prefix("held-") else return tab.press(key)
+  tab.key_down(held)
+  for _ in 0..2 { tab.key_repeat(held) }
+  tab.key_up(held)
+}
+
+type Gesture = tap | scroll_up | scroll_down | slide_sideways | two_fingers | pinch | interrupted
+
+fn make(tab: BrowserTab, gesture: Gesture, number: Int) {
+  tab.finger_down(tile(number), 20.0, 12.0)
+  match gesture {
+    :tap => {}
+    :scroll_up => tab.finger_move(tile(number), 20.0, -40.0)
+    :scroll_down => tab.finger_move(tile(number), 20.0, 60.0)
+    :slide_sideways => tab.finger_move(tile(number), 120.0, 12.0)
+    :two_fingers | :pinch => {
+      tab.finger_down(tile(210), 20.0, 12.0, finger: 2)
+      if gesture == :pinch { tab.finger_move(tile(212), 20.0, 12.0, finger: 2) }
+      tab.finger_up(finger: 2)
+    }
+    :interrupted => return tab.cancel_touch()
+  }
+
+  tab.finger_up()
+}
+
+// test/glides.mjs has the touch that stops a glide.
+test "of all that a finger can do, only a tap paints, and it does so at once" {
+  set_time_limit(120s)
+  tab = open_case(blank(2, 6))
+  tab.resize(390, 800)
+  for gesture in Gesture.all {
+    make(tab, gesture, 103)
+    make(tab, :tap, 105)
+    expect rooms_marked(tab, :disturbed) == if gesture == :tap { "103 105" } else { "105" }
+    while tab.is_enabled("Undo") { tab.press("ctrl+z") }
+  }
 }

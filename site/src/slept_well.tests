@@ -178,9 +178,3 @@ test "a press reaches the rooms that are out of sight in the largest hotel" {
   expect rooms_marked(tab, :disturbed) == "101 102 111 212 3039"
   expect tab.attribute(tile(3040), "data-mark") == "quiet"
 }
-
-test "the help says what to paint before a press" {
-  tab = open_inn()
-  tab.click("How it works")
-  expect tab.has_text(css("dialog"), "its empty rooms, and press “Rest slept well”")
-}

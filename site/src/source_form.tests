@@ -273,3 +273,14 @@ test "wherever a loudness came from, only a new source's untouched one follows t
   tab.click("Save source")
   expect tab.texts(css(".source small"))[3].ends_with(" {at_first} dB")
 }
+
+test "a form previews its source at the setting, and says so" {
+  tab = open_case(annex())
+  tab.click(each("Change Pump", "Pump, Basement"))
+  expect tab.value(css("[type=range]")) == "48" and loud_rooms(tab) == ""
+  expect tab.texts(css(".trial, .trial + small")) == [
+    "On its own it fits 0%: 0 explained, 4 unexplained and 0 false alarms.",
+    "This preview is at the setting, 48 dB. The ranking will use the loudness that fits best.",
+  ]
+  expect tab.is_enabled("Try 59 dB: fits 100%, with 0 false alarms")
+}

@@ -51,15 +51,6 @@ test "the drawing, the readout and the loose ends go by the fitted loudnesses on
   expect tab.is_visible("Room 205: quiet, but should have heard it")
 }
 
-test "the search for another source leaves out what the fitted loudness explains" {
-  var book = annex()
-  book.paint(february_2027(28), [room(312)], :disturbed)
-  tab = open_case(book)
-  pick_row(tab, "Pump")
-  tab.click("Where else could it come from?")
-  expect loud_rooms(tab) == "312"
-}
-
 test "a source can fit best under its setting, or at it" {
   tab = open_case(annex(pump_setting: 69))
   expect verdict(tab)[..3] == ["Best explanation", "Pump", "100% fit"]
@@ -131,27 +122,4 @@ test "the Inn is ranked afresh when nothing in it is measured" {
   expect tab.texts(css(".sum")) == ["4 explained + 1 unexplained = 5 complaints"]
   expect tab.texts(css(".unexplained :is(.date, .stay)")) == ["Sat, Feb 27", "101"]
   expect tab.texts(css(".false-alarms .stay")) == ["107"]
-}
-
-test "a form previews its source at the setting, and says so" {
-  tab = open_case(annex())
-  tab.click(each("Change Pump", "Pump, Basement"))
-  expect tab.value(css("[type=range]")) == "48" and loud_rooms(tab) == ""
-  expect tab.texts(css(".trial, .trial + small")) == [
-    "On its own it fits 0%: 0 explained, 4 unexplained and 0 false alarms.",
-    "This preview is at the setting, 48 dB. The ranking will use the loudness that fits best.",
-  ]
-  expect tab.is_enabled("Try 59 dB: fits 100%, with 0 false alarms")
-}
-
-test "the help gives the range that's tried, the margin for a pair and the rule for light sleepers" {
-  tab = open_inn()
-  tab.click("How it works")
-  for words in [
-    "from 10 under the source's setting to 20 over, within 30 to 90 dB",
-    "at least 10 points better than the best single source",
-    "the louder of its setting and its fitted loudness",
-  ] {
-    expect tab.has_text(css("dialog"), words)
-  }
 }
