@@ -1,9 +1,10 @@
 // Which rooms a drag with the mouse paints.
 import random
 import test_tabs { BoundingBox, css, wait }
-import ./fixtures { february_2027 }
+import ./fixtures { february_2027, room }
 import ./hotels { blank, inn_resized }
 import ./readings { rooms_marked }
+import ./source { Source }
 import ./steps { Place, open_case, tile }
 
 with test_tabs
@@ -100,4 +101,24 @@ test "a drag that leaves the hotel's frame paints no room that's hidden beyond i
   tab.pointer_up()
   expect in_sight < 15
   expect rooms_marked(tab, :disturbed) == List.filled_by(in_sight, at => "{301 + 2 * at}").join(" ")
+}
+
+test "a drag paints a room that's under two markers, and opens no form" {
+  var book = blank(3, 8)
+  for id in 1..=2 {
+    book.put_source(Source {
+      id,
+      name: "Elevator",
+      kind: :elevator,
+      spot: room(107).spot(),
+      loudness: 38,
+    })
+  }
+
+  tab = open_case(book)
+  tab.hover(tile(205))
+  tab.pointer_down()
+  tab.hover(tile(209))
+  tab.pointer_up()
+  expect rooms_marked(tab, :disturbed) == "205 207 209" and tab.count(css("form")) == 0
 }

@@ -1,5 +1,5 @@
 // Starting a hotel, and changing its name and size.
-import test_tabs { css, open_tab }
+import test_tabs { BrowserTab, css, open_tab }
 import ./building { Spot }
 import ./readings { rooms_marked, saved_case }
 import ./source { Kind, Source }
@@ -126,4 +126,25 @@ test "a draft stays on the roof, or indoors, when the hotel's height changes" {
   tab.click("Save")
   tab.click("Save source")
   expect tab.texts(css(".source small")).last() == expected
+}
+
+fn signs_of_the_example(tab: BrowserTab) -> List<Bool> {
+  [
+    tab.is_visible("An example: guests on three floors report a hum."),
+    tab.is_visible("Start your own"),
+  ]
+}
+
+test "the example is still an example after a resize, but not under another name" {
+  tab = open_tab("/")
+  choose(tab, "Name and size…")
+  tab.type("Guest floors", "6")
+  tab.click("Save")
+  expect tab.count(css(".room")) == 120 and signs_of_the_example(tab) == [true, true]
+  choose(tab, "Name and size…")
+  tab.type("Hotel's name", "  ")
+  tab.click("Save")
+  expect tab.has_text(css(".stage h2"), "My hotel") and signs_of_the_example(tab) == [false, false]
+  tab.click("Undo")
+  expect tab.has_text(css(".stage h2"), "The Halcyon") and signs_of_the_example(tab) == [true, true]
 }

@@ -115,3 +115,15 @@ test "a stroke stays on its own night if the night changes under it" {
   tab.pointer_up()
   expect tab.is_visible("Sun, Feb 28: 5 disturbed") and tab.is_visible("Sat, Feb 27: 1 disturbed")
 }
+
+test "a stroke is dropped if the window loses the focus" {
+  tab = open_inn()
+  tab.hover(tile(202))
+  tab.pointer_down()
+  tab.hover(tile(204))
+  expect rooms_marked(tab, :disturbed) == "101 102 111 202 204 212"
+  tab.hide()
+  tab.show()
+  tab.pointer_up()
+  expect rooms_marked(tab, :disturbed) == "101 102 111 212" and tab.is_disabled("Undo")
+}

@@ -218,3 +218,40 @@ test "of all that a finger can do, only a tap paints, and it does so at once" {
     while tab.is_enabled("Undo") { tab.press("ctrl+z") }
   }
 }
+
+test "a right click paints nothing" {
+  tab = open_inn()
+  tab.right_click(tile(202))
+  expect rooms_marked(tab, :disturbed) == "101 102 111 212" and tab.is_disabled("Undo")
+}
+
+// Presses a night's button, and scrolls 806 to this far above that place, which takes 50 ms.
+fn press_night_near_806(tab: BrowserTab, device: Device, drift: F64) -> Place {
+  first = (middle_of(tab, tile(806)).0, middle_of(tab, css(".week")).1)
+  press_at(tab, first, device)
+  second = (first.0, first.1 - drift)
+  bring_level(tab, tile(806), second)
+  second
+}
+
+test "the same place is wider for a finger than for a mouse" {
+  set_time_limit(120s)
+  (device, drift, painted) =
+    each((Device.mouse, 20.0, "806"), (Device.finger, 20.0, ""), (Device.finger, 35.0, "806"))
+  tab = open_case(blank(9, 6), on_phone: true)
+  place = press_night_near_806(tab, device, drift)
+  wait(50ms)
+  press_at(tab, place, device)
+  expect rooms_marked(tab, :disturbed) == painted
+}
+
+test "a press that's ignored doesn't start the half second again" {
+  tab = open_case(blank(9, 6), on_phone: true)
+  place = press_night_near_806(tab, :mouse, 0.0)
+  wait(250ms)
+  press_at(tab, place, :mouse)
+  expect rooms_marked(tab, :disturbed) == ""
+  wait(300ms)
+  press_at(tab, place, :mouse)
+  expect rooms_marked(tab, :disturbed) == "806"
+}

@@ -3,6 +3,7 @@ import json
 import test_tabs { BrowserTab, css }
 import ./casebook { Casebook }
 import ./evidence { Mark }
+import ./steps { show_all_offers }
 
 pub fn rooms_marked(tab: BrowserTab, mark: Mark) -> Text {
   tab.texts(css(".room[data-mark={mark.name}] .tag")).sorted().join(" ")
@@ -38,3 +39,10 @@ pub fn key_tags(tab: BrowserTab) -> List<Text> {
 pub fn saved_text(tab: BrowserTab) -> Text? { tab.stored(:local, "casebook") }
 
 pub fn saved_case(tab: BrowserTab) -> Casebook { json.decode<Casebook>(saved_text(tab) else "") }
+
+// The rooms that light sleepers aren't offered.
+pub fn held_back(tab: BrowserTab) -> Text {
+  show_all_offers(tab)
+  offered = tab.texts(css(".sleepers strong"))
+  tab.texts(css(".room .tag")).filter(number => not offered.has(number)).sorted().join(" ")
+}

@@ -3,9 +3,9 @@ import ./building { Building, Spot, basement }
 import ./casebook { Casebook }
 import ./fixtures { february_2027, pump_in, room }
 import ./hotels { annex, inn }
-import ./readings { key_tags }
+import ./readings { held_back, key_tags }
 import ./source { Source }
-import ./steps { open_case, open_inn, pick_row, tile }
+import ./steps { open_case, open_inn, pick_row, show_all_offers, tile }
 
 with test_tabs
 
@@ -78,11 +78,6 @@ fn open_loud_pump() -> BrowserTab {
   tab
 }
 
-fn held_back(tab: BrowserTab) -> Text {
-  offered = tab.texts(css(".sleepers strong"))
-  tab.texts(css(".room .tag")).filter(number => not offered.has(number)).sorted().join(" ")
-}
-
 fn paint(tab: BrowserTab, brush: Str, number: Int) {
   tab.click(brush)
   tab.click(tile(number))
@@ -135,7 +130,7 @@ test "the panel doubts no explanation when there isn't one" {
 
 // Every offer, with its level.
 fn all_offers(tab: BrowserTab) -> List<Text> {
-  if tab.has_text(css(".sleepers"), "Show all") { tab.click(css(".sleepers button")) }
+  show_all_offers(tab)
   key_tags(tab).map(tag => "{tag.cut(',').0}:{tag.cut_last(',').1 else ""}")
 }
 

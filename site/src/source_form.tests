@@ -1,7 +1,7 @@
 import test_tabs { BrowserTab, css, open_tab }
 import ./fixtures { pump_in }
 import ./hotels { annex, inn }
-import ./readings { loud_rooms, unmeasured_sources }
+import ./readings { loud_rooms, ranking_fits, unmeasured_sources }
 import ./source { Source }
 import ./steps { choose, open_case, open_file, open_inn, pick_row, store_case, tile }
 
@@ -283,4 +283,15 @@ test "a form previews its source at the setting, and says so" {
     "This preview is at the setting, 48 dB. The ranking will use the loudness that fits best.",
   ]
   expect tab.is_enabled("Try 59 dB: fits 100%, with 0 false alarms")
+}
+
+test "the form offers the softest of the best loudnesses, even beyond the ranking's range" {
+  (setting, ranked) = each((38, "Pump at 55 dB 50%"), (69, "Pump at 66 dB 100%"))
+  tab = open_case(annex(pump_setting: setting))
+  expect ranking_fits(tab).has(ranked)
+  for button in ["Change Pump", "Try 59 dB: fits 100%, with 0 false alarms", "Save source"] {
+    tab.click(button)
+  }
+
+  expect tab.texts(css(".verdict .fitted")) == ["Pump fits best at 59 dB, which is its setting."]
 }

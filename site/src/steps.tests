@@ -48,6 +48,10 @@ pub fn choose(tab: BrowserTab, item: Str) {
 // Picks a row of the ranking.
 pub fn pick_row(tab: BrowserTab, name: Str) { tab.click(css(".row-link", text: name)) }
 
+pub fn show_all_offers(tab: BrowserTab) {
+  if tab.has_text(css(".sleepers"), "Show all") { tab.click(css(".sleepers button")) }
+}
+
 // In pixels, from the window's top left corner.
 pub type Place = (F64, F64)
 
