@@ -57,7 +57,12 @@ async function openTab(command, address) {
     while (!await run(() => document.querySelector(".room") !== null)) await sleep(50)
   }
 
-  return { send, run, visit }
+  const middleOf = selector => run(selector => {
+    const box = document.querySelector(selector).getBoundingClientRect()
+    return { x: box.x + box.width / 2, y: box.y + box.height / 2 }
+  }, selector)
+
+  return { send, run, visit, middleOf }
 }
 
 export async function withTab(steps) {

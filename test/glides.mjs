@@ -4,7 +4,7 @@ import assert from "node:assert/strict"
 import { setTimeout as sleep } from "node:timers/promises"
 import { withTab } from "./chromium.mjs"
 
-await withTab(async ({ send, run, visit }) => {
+await withTab(async ({ send, run, visit, middleOf }) => {
   await send("Emulation.setDeviceMetricsOverride", { width: 390, height: 800, deviceScaleFactor: 1, mobile: true })
   await send("Emulation.setTouchEmulationEnabled", { enabled: true })
 
@@ -13,11 +13,6 @@ await withTab(async ({ send, run, visit }) => {
   const tap = point => Promise.all([touch("touchStart", point), touch("touchEnd")])
   const saved = () => run(() => localStorage.casebook)
   const sum = () => run(() => document.querySelector(".sum").textContent)
-
-  const middleOf = selector => run(selector => {
-    const box = document.querySelector(selector).getBoundingClientRect()
-    return { x: box.x + box.width / 2, y: box.y + box.height / 2 }
-  }, selector)
 
   const press = label => run(label => {
     [...document.querySelectorAll("button")].find(it => it.textContent === label).click()
