@@ -4,13 +4,12 @@ import widgets/toasts
 import widgets/tooltips
 import ./calendar
 import ./case_menu { CaseMenu }
-import ./cursor
 import ./drafting
+import ./gestures
 import ./help { Help }
 import ./inquiry
 import ./keys
 import ./loose_ends { LooseEnds }
-import ./presses
 import ./readout { Readout }
 import ./schedule { Schedule }
 import ./sleepers { LightSleepers }
@@ -25,10 +24,10 @@ import ./week { Week }
 view Page() {
   <div
     class="page"
-    on.pointerdown={presses.go_down(event)}
-    on.pointerup={presses.come_up(event)}
+    on.pointerdown={gestures.press_page(event)}
+    on.pointerup={gestures.lift_from_page(event)}
     on.keydown={
-      cursor.ease_guard(event)
+      gestures.press_key_in_page(event)
       keys.press(event)
     }
   >
@@ -67,8 +66,7 @@ view Page() {
       <Schedule/>
     </main>
     <dialog.ConfirmDialog/>
-    // Dismissing a toast gives the focus back, perhaps to a room.
-    <toasts.ToastList on.pointerdown={cursor.guard()}/>
+    <toasts.ToastList on.pointerdown={gestures.press_toast()}/>
     <tooltips.Tooltips/>
   </div>
 }

@@ -4,9 +4,6 @@ import ./store
 
 var last_focused: Room? = none
 
-// The keys that don't paint for now, because a room got the focus without being chosen for paint.
-var guarded_keys: List<Text> = []
-
 pub live room = if @last_focused is some(last) and store.book.building.has_room(last) {
   last
 } else {
@@ -15,24 +12,9 @@ pub live room = if @last_focused is some(last) and store.book.building.has_room(
 
 pub fn remember(room: Room) { @last_focused = room }
 
-fn focus(room: Room) { Window.focus("room-{room.number()}") }
+pub fn focus(room: Room) { Window.focus("room-{room.number()}") }
 
-pub fn show(room: Room) {
-  guard()
-  focus(room)
-}
-
-pub fn guard() { @guarded_keys = ["Enter", " "] }
-
-// This hears each key on the page, after the room does. Someone who keeps pressing Space is trying
-// to scroll, so that takes another key to end.
-pub fn ease_guard(event: KeyEvent) {
-  if event.repeat or event.key is "Shift" | "Control" | "Alt" | "Meta" { return }
-  @guarded_keys.retain(key => key == " " and event.key == " ")
-}
-
-pub fn press(event: KeyEvent, from: Room) {
-  if @guarded_keys.has(event.key) { event.prevent_default() }
+pub fn move(event: KeyEvent, from: Room) {
   if event.alt or event.ctrl or event.meta or not event.key.starts_with("Arrow") { return }
   event.prevent_default()
   if next_to(from, event.key) is some(next) and store.book.building.has_room(next) { focus(next) }

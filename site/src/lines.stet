@@ -8,6 +8,8 @@ pub data Line { from: Point, to: Point }
 // the left for each pixel down.
 pub data Shape { left: F64, right: F64, top: F64, bottom: F64, lean: F64 = 0.0 }
 
+pub fn Point.distance_to(self, other: Point) -> F64 { (@x - other.x).hypot(@y - other.y) }
+
 pub fn Line.crosses(self, shape: Shape) -> Bool { @part_in(shape) is not none }
 
 pub fn Line.part_in(self, shape: Shape) -> Line? {

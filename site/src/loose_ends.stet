@@ -3,9 +3,9 @@ import icons { Icon }
 import time { Date }
 import widgets/toasts
 import ./calendar
-import ./cursor
 import ./drafting
 import ./evidence { Stay }
+import ./gestures
 import ./inquiry
 import ./search
 import ./source { Source }
@@ -74,7 +74,7 @@ view ByNight(stays: [Stay], note: view(Date)) {
 view Chip(stay: Stay) {
   fn visit() {
     calendar.show(stay.night)
-    cursor.show(stay.room)
+    gestures.click_loose_end(stay.room)
   }
 
   <button

@@ -4,8 +4,8 @@ import ./calendar
 import ./cases
 import ./clock
 import ./drafting
+import ./gestures
 import ./painting { Brush }
-import ./presses
 import ./store
 import ./symbols { MarkIcon }
 
@@ -24,7 +24,7 @@ pub view Toolbar() {
     <button
       class="ghost small"
       disabled={not store.book.is_painted(calendar.night)}
-      on.click={if not presses.is_from_second(event) { clear_night() }}
+      on.click={gestures.click_clear_night(event)}
     >
       "Clear night"
     </button>
@@ -47,11 +47,6 @@ pub view Toolbar() {
       <Icon name={icons.redo_2}/>
     </button>
   </div>
-}
-
-fn clear_night() {
-  night = calendar.night
-  store.change(book => book.clear_night(night))
 }
 
 view BrushButton(brush: Brush) {

@@ -4,8 +4,8 @@ import ./calendar
 import ./cursor
 import ./drafting
 import ./evidence { Finding, Stay }
+import ./gestures
 import ./painting
-import ./presses
 import ./readout
 import ./scroller { Scroller }
 import ./source { Source, disturbing_level }
@@ -47,8 +47,7 @@ view Storey(level: Level) {
   </div>
 }
 
-// A press disables the button, so the name takes the focus. A room would be painted by a second
-// Enter, or by one that's held down.
+// The name takes the focus after a press on the button.
 view FloorHeading(floor: Floor) {
   <span class="level-name" id="floor-{floor}" tabindex="-1">{@building.level_name(floor)}</span>
   <button
@@ -56,11 +55,7 @@ view FloorHeading(floor: Floor) {
     class="plain rest"
     aria-label="Rest slept well on floor {floor}"
     disabled={drafting.is_open or store.book.unpainted_rooms(calendar.night, floor).is_empty()}
-    on.click={
-      if presses.is_from_second(event) { return }
-      painting.mark_rest_quiet(floor)
-      Window.focus("floor-{floor}")
-    }
+    on.click={gestures.click_rest_slept_well(event, floor)}
   >
     "Rest slept well"
   </button>
@@ -103,20 +98,14 @@ view RoomTile(room: Room) {
     aria-label="Room {room.number()}: {@finding.map(describe) else "not painted"}"
     data-mark={@mark}
     tabindex={if cursor.room == room { 0 } else { -1 }}
-    on.pointerdown={
-      if event.button != 0 or drafting.is_open { return }
-      if presses.is_second(event) { cursor.guard() } else { painting.begin(room, event) }
-    }
+    on.pointerdown={gestures.press_room(event, room)}
     on.pointerenter={readout.point_at(room)}
     on.focus={
       cursor.remember(room)
       readout.point_at(room)
     }
-    on.keydown={cursor.press(event, room)}
-    on.click={
-      if drafting.is_open { return }
-      if presses.is_from_keyboard(event) { painting.dab(room) } else { painting.confirm_tap(room) }
-    }
+    on.keydown={gestures.press_key_in_room(event, room)}
+    on.click={gestures.click_room(event, room)}
   >
     <span class="tag">
       if @mark is some(mark) { <MarkIcon mark={mark}/> }
