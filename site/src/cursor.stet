@@ -1,5 +1,6 @@
 // The hotel's rooms are one stop for the Tab key, and the arrow keys move among them.
 import ./building { Bay, Floor, Room }
+import ./landmarks
 import ./store
 
 var last_focused: Room? = none
@@ -12,7 +13,7 @@ pub live room = if @last_focused is some(last) and store.book.building.has_room(
 
 pub fn remember(room: Room) { @last_focused = room }
 
-pub fn focus(room: Room) { Window.focus("room-{room.number()}") }
+pub fn focus(room: Room) { Window.focus(landmarks.tile(room)) }
 
 pub fn move(event: KeyEvent, from: Room) {
   if event.alt or event.ctrl or event.meta or not event.key.starts_with("Arrow") { return }

@@ -4,6 +4,7 @@ import browser
 import ./building { Floor, Room }
 import ./cursor
 import ./drafting
+import ./landmarks
 import ./lines { Line, Point }
 import ./painting { Stroke }
 import ./store
@@ -74,7 +75,7 @@ pub fn press_key_in_room(event: KeyEvent, room: Room) {
 pub fn click_rest_slept_well(click: PointerEvent, floor: Floor) {
   if ends_stray_press(click) { return }
   painting.mark_rest_quiet(floor)
-  Window.focus("floor-{floor}")
+  Window.focus(landmarks.floor_name(floor))
 }
 
 pub fn click_clear_night(click: PointerEvent) {

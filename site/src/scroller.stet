@@ -5,7 +5,7 @@ import icons { Icon }
 // A press scrolls by this share of the frame's width, so that some of what was showing stays.
 const stride = 0.8
 
-pub view Scroller(children: view()) {
+pub view Scroller(id: HtmlName, children: view()) {
   var frame: HTMLElement? = none
   var has_more_left = false
   var has_more_right = false
@@ -46,6 +46,6 @@ pub view Scroller(children: view()) {
         }
       </div>
     }
-    <div class="scroller" on.mount={watch(element)} on.scroll={measure()}>children()</div>
+    <div id={id} class="scroller" on.mount={watch(element)} on.scroll={measure()}>children()</div>
   </div>
 }

@@ -5,6 +5,7 @@ import ./cursor
 import ./drafting
 import ./evidence { Finding, Stay }
 import ./gestures
+import ./landmarks
 import ./painting
 import ./readout
 import ./scroller { Scroller }
@@ -15,7 +16,7 @@ import ./symbols { KindIcon, MarkIcon }
 live building = store.book.building
 
 pub view Tower() {
-  <Scroller>
+  <Scroller id={landmarks.frame}>
     <div
       class="tower"
       class.placing={drafting.is_open}
@@ -39,7 +40,7 @@ view Storey(level: Level) {
         <span class="level-name">{@building.level_name(level)}</span>
       }
     </div>
-    <div class="slab" id="slab-{level}">
+    <div class="slab" id={landmarks.slab(level)}>
       for row in Row.all {
         for bay in 1..=@building.bays { <Cell spot={Spot { level, bay, row }}/> }
       }
@@ -49,7 +50,9 @@ view Storey(level: Level) {
 
 // The name takes the focus after a press on the button.
 view FloorHeading(floor: Floor) {
-  <span class="level-name" id="floor-{floor}" tabindex="-1">{@building.level_name(floor)}</span>
+  <span class="level-name" id={landmarks.floor_name(floor)} tabindex="-1">
+    {@building.level_name(floor)}
+  </span>
   <button
     type="button"
     class="plain rest"
@@ -94,7 +97,7 @@ view RoomTile(room: Room) {
   <button
     type="button"
     class="plain room"
-    id="room-{room.number()}"
+    id={landmarks.tile(room)}
     aria-label="Room {room.number()}: {@finding.map(describe) else "not painted"}"
     data-mark={@mark}
     tabindex={if cursor.room == room { 0 } else { -1 }}
