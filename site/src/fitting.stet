@@ -1,4 +1,5 @@
 // Works out the loudnesses at which a source, or a pair of sources, best fits the evidence.
+import ./candidate { Candidate, Member }
 import ./evidence { Mark, Marks, Stay, Tally }
 import ./source { Loudness, Source, disturbing_level, max_loudness, min_loudness }
 import ./sound
@@ -30,9 +31,6 @@ type Survey {
 }
   claim @disturbed.size <= @complaints
 
-// `sources` are at their fitted loudnesses, which are `change` decibels from the settings in all.
-pub data Fitted { sources: List<Source>, change: Int, tally: Tally }
-
 spec fn may_be(source: Source, loudness: Loudness) -> Bool {
   if source.is_measured {
     loudness == source.loudness
@@ -41,12 +39,11 @@ spec fn may_be(source: Source, loudness: Loudness) -> Bool {
   }
 }
 
-// These are the group's sources, in order, as if each had been measured at a loudness that it may
-// be.
+// These are the group's sources, in order, each at a loudness that it may be.
 pub spec fn is_allowed(tried: [Source], group: [Source]) -> Bool {
   tried.size == group.size and every at, source in group {
     may_be(source, tried[at].loudness)
-      and identical(tried[at], Source { ..source, loudness: tried[at].loudness, is_measured: true })
+      and identical(tried[at], Source { ..source, loudness: tried[at].loudness })
   }
 }
 
@@ -76,26 +73,29 @@ pub spec fn is_best_fit(fitted: [Source], group: [Source], marks: Marks) -> Bool
 }
 
 // A single source is fitted as if its partner were never heard.
-pub fn fit(group: [Source], marks: Marks) -> Fitted {
+pub fn fit(group: [Source], marks: Marks) -> Candidate {
   require 1 <= group.size <= 2
-  claim is_best_fit(result.sources, group, marks)
-  claim result.tally == evidence.tally(result.sources, marks)
-  claim result.change == total_change(result.sources, group)
+  claim identical(result.as_set(), group)
+  claim is_best_fit(result.as_fitted(), group, marks)
+  claim result.tally == evidence.tally(result.as_fitted(), marks)
+  claim result.change == total_change(result.as_fitted(), group)
 
   // Fitting never second-guesses a measurement, or does worse than the settings.
   claim if group.all(it => it.is_measured) {
-    identical(result.sources, group) and result.change == 0
+    identical(result.as_fitted(), group) and result.change == 0
   }
 
   claim result.tally.fit() >= evidence.tally(group, marks).fit()
 
   found = survey(group, marks)
   best = found.best_trial()
-  var sources: List<Source> = [Source { ..group[0], loudness: best.loudness, is_measured: true }]
+  var members: List<Member> = [Member { source: group[0], fitted_loudness: best.loudness }]
   if group.size == 2 {
-    sources.push(Source { ..group[1], loudness: best.partner_loudness, is_measured: true })
+    members.push(Member { source: group[1], fitted_loudness: best.partner_loudness })
   }
 
+  fitted = Candidate { members, change: best.change, tally: best.tally }
+  spec sources = fitted.as_fitted()
   proof a_trial_is_true(found, sources, group, marks)
   proof a_trial_is_true(found, group, group, marks)
   prove every tried: List<Source> {
@@ -104,7 +104,7 @@ pub fn fit(group: [Source], marks: Marks) -> Fitted {
     a_trial_is_true(found, tried, group, marks)
   }
 
-  Fitted { sources, change: best.change, tally: best.tally }
+  fitted
 }
 
 data Leeway { softest: Loudness, setting: Loudness, loudest: Loudness }

@@ -1,7 +1,7 @@
 import ./fixtures { Day, painted, pump_in, unmeasured }
 
 fn loudnesses(group: [Source], marks: Marks) -> List<Int> {
-  fit(group, marks).sources.map(source => Int(source.loudness))
+  fit(group, marks).as_fitted().map(source => Int(source.loudness))
 }
 
 test "a source goes up to 20 dB over its setting, or 10 under, and no further" {
@@ -59,7 +59,7 @@ fn model_choices(source: Source) -> List<Source> {
   for loudness in 30..=90 {
     over = loudness - source.loudness
     if over == 0 or (not source.is_measured and -10 <= over <= 20) {
-      choices.push(Source { ..source, loudness, is_measured: true })
+      choices.push(Source { ..source, loudness })
     }
   }
 
@@ -67,18 +67,19 @@ fn model_choices(source: Source) -> List<Source> {
 }
 
 // Tallies every combination from scratch, softest first, and takes the first of the best.
-fn model_fit(group: [Source], marks: Marks) -> Fitted? {
-  var tries = List<Fitted>()
+fn model_fit(group: [Source], marks: Marks) -> Candidate? {
+  var tries = List<Candidate>()
   for one in model_choices(group[0]) {
+    first = Member { source: group[0], fitted_loudness: one.loudness }
     change = (one.loudness - group[0].loudness).abs()
     if group.size == 1 {
-      tries.push(Fitted { sources: [one], change, tally: evidence.tally([one], marks) })
+      tries.push(Candidate { members: [first], change, tally: evidence.tally([one], marks) })
       continue
     }
 
     for other in model_choices(group[1]) {
-      tries.push(Fitted {
-        sources: [one, other],
+      tries.push(Candidate {
+        members: [first, Member { source: group[1], fitted_loudness: other.loudness }],
         change: change + (other.loudness - group[1].loudness).abs(),
         tally: evidence.tally([one, other], marks),
       })

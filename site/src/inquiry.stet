@@ -1,5 +1,6 @@
 // The ranking of the saved casebook, and the candidate whose sound the page is showing.
-import ./ranking { Candidate }
+import ./candidate { Candidate }
+import ./ranking
 import ./store
 
 // The candidate that the person picked, as it was then. Until they do, the page follows the leader.
@@ -17,7 +18,7 @@ pub live picked =
   @ranked.first_where(it => it.ids() == @last_pick?.ids() and it.name() == @last_pick?.name())
 
 pub live candidate = @picked else @leader else @ranked.first()
-pub live suspects = @candidate?.sources else []
+pub live suspects = @candidate?.as_fitted() else []
 
 pub fn pick(ids: [Int]) { @last_pick = @ranked.first_where(it => it.ids() == ids) }
 

@@ -1,22 +1,8 @@
 // Ranks every source and every pair of sources by how well it fits the evidence.
-import ./evidence { Marks, Tally }
-import ./fitting { Fitted, is_best_fit, total_change }
+import ./candidate { Candidate }
+import ./evidence { Marks }
+import ./fitting { is_best_fit, total_change }
 import ./source { Source }
-
-// `as_set` has its sources as the casebook does, and `sources` has them at their fitted loudnesses,
-// which are `change` decibels from the settings in all.
-pub data Candidate { as_set: List<Source>, sources: List<Source>, change: Int, tally: Tally }
-
-pub fn Candidate.ids(self) -> List<Int> { @sources.map(source => source.id) }
-
-pub fn Candidate.name(self) -> Text { @sources.map(source => source.name).join(" + ") }
-
-pub fn Candidate.is_measured(self) -> Bool { @as_set.all(source => source.is_measured) }
-
-fn weigh(take as_set: List<Source>, marks: Marks) -> Candidate {
-  Fitted { sources, change, tally } = take fitting.fit(as_set, marks)
-  Candidate { as_set, sources, change, tally }
-}
 
 // One of the sources, or two from different places in their list.
 spec fn is_drawn_from(group: [Source], sources: [Source]) -> Bool {
@@ -67,7 +53,7 @@ fn singles_and_pairs(sources: [Source]) -> List<List<Source>> {
 // to whichever has fewer false alarms, which a rounded fit can hide, and then to the least change.
 spec fn beats(one: Candidate, other: Candidate) -> Bool {
   if one.tally.fit() != other.tally.fit() { return one.tally.fit() > other.tally.fit() }
-  if one.sources.size != other.sources.size { return one.sources.size < other.sources.size }
+  if one.members.size != other.members.size { return one.members.size < other.members.size }
   if one.tally.explained != other.tally.explained {
     return one.tally.explained > other.tally.explained
   }
@@ -87,7 +73,7 @@ spec fn is_best_first(candidates: [Candidate]) -> Bool {
 
 // It does better on one count and no worse on the other, without needing more sources.
 spec fn is_plainly_better(one: Candidate, other: Candidate) -> Bool {
-  one.sources.size <= other.sources.size
+  one.members.size <= other.members.size
     and one.tally.explained >= other.tally.explained
     and one.tally.false_alarms <= other.tally.false_alarms
     and one.tally != other.tally
@@ -102,26 +88,26 @@ proof fn plainly_better_beats(one: Candidate, other: Candidate) {
 pub fn rank(sources: [Source], marks: Marks) -> List<Candidate> {
   spec complaints = marks.count((_, mark) => mark == :disturbed)
   claim every it in result { it.tally.explained + it.tally.unexplained == complaints }
-  claim every it in result { it.tally == evidence.tally(it.sources, marks) }
+  claim every it in result { it.tally == evidence.tally(it.as_fitted(), marks) }
   claim every at in 1..result.size { result[at - 1].tally.fit() >= result[at].tally.fit() }
   claim every group in singles_and_pairs(sources) {
-    any it in result { identical(it.as_set, group) }
+    any it in result { identical(it.as_set(), group) }
   }
 
-  claim every it in result { is_best_fit(it.sources, it.as_set, marks) }
-  claim every it in result { it.change == total_change(it.sources, it.as_set) }
+  claim every it in result { is_best_fit(it.as_fitted(), it.as_set(), marks) }
+  claim every it in result { it.change == total_change(it.as_fitted(), it.as_set()) }
 
   // Fitting never second-guesses a measurement, or does worse than the settings.
   claim every it in result {
-    if it.is_measured() { identical(it.sources, it.as_set) and it.change == 0 }
+    if it.is_measured() { identical(it.as_fitted(), it.as_set()) and it.change == 0 }
   }
 
-  claim every it in result { it.tally.fit() >= evidence.tally(it.as_set, marks).fit() }
+  claim every it in result { it.tally.fit() >= evidence.tally(it.as_set(), marks).fit() }
 
   // No source is paired with itself, and no candidate comes twice.
-  claim every it in result { is_drawn_from(it.as_set, sources) }
+  claim every it in result { is_drawn_from(it.as_set(), sources) }
   claim if sources.all_distinct(source => source.id) {
-    result.all_distinct(it => lineup(it.as_set))
+    result.all_distinct(it => lineup(it.as_set()))
   }
 
   claim is_best_first(result)
@@ -131,9 +117,9 @@ pub fn rank(sources: [Source], marks: Marks) -> List<Candidate> {
     every earlier in 0..later { not is_plainly_better(result[later], result[earlier]) }
   }
 
-  var candidates = singles_and_pairs(sources).map(group => weigh(group, marks))
+  var candidates = singles_and_pairs(sources).map(group => fitting.fit(group, marks))
   candidates.sort_by(
-    it => (-it.tally.fit(), it.sources.size, -it.tally.explained, it.tally.false_alarms, it.change)
+    it => (-it.tally.fit(), it.members.size, -it.tally.explained, it.tally.false_alarms, it.change)
   )
   prove every later in 0..candidates.size {
     every earlier in 0..later {
@@ -150,16 +136,17 @@ pub fn rank(sources: [Source], marks: Marks) -> List<Candidate> {
 pub const pair_margin = 10
 
 spec fn earns_its_place(candidate: Candidate, ranked: [Candidate]) -> Bool {
-  if candidate.sources.size == 1 { return true }
-  is_fitted = any source in candidate.as_set { not source.is_measured }
-  if is_fitted and any it in ranked { it.sources.size == 1 and it.tally.explained > 0 } {
+  if candidate.members.size == 1 { return true }
+  is_fitted = any member in candidate.members { not member.source.is_measured }
+  if is_fitted and any it in ranked { it.members.size == 1 and it.tally.explained > 0 } {
     return every it in ranked {
-      if it.sources.size == 1 { candidate.tally.fit() >= it.tally.fit() + 10 }
+      if it.members.size == 1 { candidate.tally.fit() >= it.tally.fit() + 10 }
     }
   }
 
   every single in ranked {
-    if single.sources.size == 1 and candidate.sources.any(it => it.id == single.sources[0].id) {
+    if single.members.size == 1
+        and candidate.members.any(it => it.source.id == single.members[0].source.id) {
       candidate.tally.fit() > single.tally.fit()
     }
   }
@@ -178,13 +165,13 @@ pub fn shortlist(ranked: [Candidate]) -> List<Candidate> {
     }
   }
 
-  singles = ranked.filter(it => it.sources.size == 1)
+  singles = ranked.filter(it => it.members.size == 1)
   prove every it in ranked {
     earns_its_place(it, ranked)
-      == (it.sources.size == 1 or singles.all(single => not outdoes(single, it)))
+      == (it.members.size == 1 or singles.all(single => not outdoes(single, it)))
   }
 
-  ranked.filter(it => it.sources.size == 1 or singles.all(single => not outdoes(single, it)))
+  ranked.filter(it => it.members.size == 1 or singles.all(single => not outdoes(single, it)))
 }
 
 fn outdoes(single: Candidate, pair: Candidate) -> Bool {
@@ -192,7 +179,7 @@ fn outdoes(single: Candidate, pair: Candidate) -> Bool {
     return single.tally.fit() + pair_margin > pair.tally.fit()
   }
 
-  pair.ids().has(single.sources[0].id) and single.tally.fit() >= pair.tally.fit()
+  pair.ids().has(single.members[0].source.id) and single.tally.fit() >= pair.tally.fit()
 }
 
 // The best candidate on the shortlist, if any explains anything at all.
@@ -206,8 +193,8 @@ pub fn leader(ranked: [Candidate]) -> Candidate? {
   claim if is_best_first(ranked) and result is some(best) {
     every it in ranked {
       if beats(it, best) {
-        it.sources.size != 1 and not it.is_measured() and any single in ranked {
-          single.sources.size == 1 and it.tally.fit() < single.tally.fit() + 10
+        it.members.size != 1 and not it.is_measured() and any single in ranked {
+          single.members.size == 1 and it.tally.fit() < single.tally.fit() + 10
         }
       }
     }

@@ -60,7 +60,8 @@ test "a source can have a different loudness in each row, and a tie goes to the 
   (soft, loud) = (unmeasured(pump_in(101, 30)), unmeasured(pump_in(105, 34)))
   ranked = rank([soft, loud], painted([(1, 103, :disturbed)]))
   expect fits(ranked) == ["Pump 105: 100", "Pump 101: 100", "Pump 101 + Pump 105: 100"]
-  expect ranked.map(it => it.sources.map(source => Int(source.loudness))) == [[37], [37], [30, 37]]
+  expect ranked.map(it => it.as_fitted().map(source => Int(source.loudness)))
+    == [[37], [37], [30, 37]]
 }
 
 // Each entry has a room's number, and how many nights it was disturbed.
@@ -122,7 +123,8 @@ test "the ranking matches a plain model" (
   expect ranked.size == 4 + 6
   expect ranked == rank(sources, marks.filter((_, mark) => mark != :empty))
   for it in ranked {
-    loud = marks.filter((stay, _) => model_is_loud(it.sources, stay.night.day, stay.room.number()))
+    loud =
+      marks.filter((stay, _) => model_is_loud(it.as_fitted(), stay.night.day, stay.room.number()))
     expect it.tally.explained == loud.count((_, mark) => mark == :disturbed)
     expect it.tally.false_alarms == loud.count((_, mark) => mark == :quiet)
   }

@@ -7,7 +7,7 @@ import ./store
 
 const first_few = 4
 
-live offers = refuges.advise(store.book, clock.tonight, inquiry.leader?.sources else [])
+live offers = refuges.advise(store.book, clock.tonight, inquiry.leader?.as_fitted() else [])
 
 pub view LightSleepers() {
   var shows_all = false

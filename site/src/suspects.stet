@@ -2,9 +2,8 @@
 import fields
 import extra/data_table { Query }
 import widgets/tabs
+import ./candidate { Candidate }
 import ./inquiry
-import ./ranking { Candidate }
-import ./source { Source }
 import ./store
 
 const rows_per_page = 10
@@ -18,8 +17,8 @@ table Selection | label: Str  | when_empty: Str {
 fn Selection.candidates(self) -> List<Candidate> {
   match self {
     :shortlist => inquiry.shortlist
-    :singles => inquiry.ranked.filter(it => it.sources.size == 1)
-    :pairs => inquiry.ranked.filter(it => it.sources.size == 2)
+    :singles => inquiry.ranked.filter(it => it.members.size == 1)
+    :pairs => inquiry.ranked.filter(it => it.members.size == 2)
   }
 }
 
@@ -50,14 +49,11 @@ fn line_for(candidate: Candidate) -> Line {
 
 // A source is named only if its partner is measured, and so has no figure here.
 fn fitted_loudnesses(candidate: Candidate) -> Text {
-  var fitted = List<Source>()
-  for at, source in candidate.sources {
-    if not candidate.as_set[at].is_measured { fitted.push(source) }
-  }
-
-  first = fitted.first() else return ""
-  figures = "at {fitted.map(source => "{source.loudness}").join(" and ")} dB"
-  if fitted.size == candidate.sources.size { figures } else { "with {first.name} {figures}" }
+  unmeasured = candidate.members.filter(member => not member.source.is_measured)
+  first = unmeasured.first() else return ""
+  figures = "at {unmeasured.map(member => "{member.fitted_loudness}").join(" and ")} dB"
+  if unmeasured.size == candidate.members.size { return figures }
+  "with {first.source.name} {figures}"
 }
 
 live columns = [

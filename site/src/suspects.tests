@@ -2,6 +2,7 @@ import test_tabs { css }
 import ./fixtures { february_2027 }
 import ./hotels { inn }
 import ./readings { loud_rooms, ranking_counts }
+import ./source { Source }
 import ./steps { choose, open_case, open_inn, pick_row, tile }
 
 with test_tabs

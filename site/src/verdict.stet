@@ -1,8 +1,8 @@
 // What the evidence says about the candidate that's showing.
+import ./candidate { Candidate, Member }
 import ./drafting
 import ./inquiry
-import ./ranking { Candidate, pair_margin }
-import ./source { Loudness, Source }
+import ./ranking { pair_margin }
 
 pub view Verdict() {
   <section class="panel verdict" aria-label="Verdict">
@@ -46,15 +46,15 @@ view Summary(candidate: Candidate) {
     <strong>"{@tally.unexplained}"</strong>
     " unexplained = {inquiry.complaints.with_noun("complaint", "complaints")}"
   </p>
-  for at, source in candidate.as_set if not source.is_measured {
-    <p class="fitted">{describe_fit(source, candidate.sources[at].loudness)}</p>
+  for member in candidate.members if not member.source.is_measured key member.source.id {
+    <p class="fitted">{describe_fit(member)}</p>
   }
   if @is_leader { <Doubts leader={candidate}/> } else { <PassedOver pick={candidate}/> }
 }
 
 view PassedOver(pick: Candidate) {
   leader = inquiry.leader else return
-  best_single = inquiry.ranked.first_where(it => it.sources.size == 1) else return
+  best_single = inquiry.ranked.first_where(it => it.members.size == 1) else return
 
   if pick.tally.fit() > leader.tally.fit() {
     <p class="doubt">
@@ -65,7 +65,8 @@ view PassedOver(pick: Candidate) {
   }
 }
 
-fn describe_fit(source: Source, fitted: Loudness) -> Text {
+fn describe_fit(member: Member) -> Text {
+  (source, fitted) = (member.source, member.fitted_loudness)
   over = fitted - source.loudness
   distance = if over == 0 {
     "which is"

@@ -72,17 +72,6 @@ spec fn Survey.is_of(self, group: [Source], marks: Marks) -> Bool {
     and stands_for(@quiet, marks.entry_list(), :quiet, group)
 }
 
-// This is `is_allowed` for sources that may not be measured, so it holds of the group itself.
-spec fn is_retuned(tried: [Source], group: [Source]) -> Bool {
-  tried.size == group.size and every at, source in group {
-    may_be(source, tried[at].loudness) and identical(tried[at], Source {
-      ..source,
-      loudness: tried[at].loudness,
-      is_measured: tried[at].is_measured,
-    })
-  }
-}
-
 spec fn partner_loudness_in(tried: [Source]) -> Loudness {
   if tried.size == 2 { tried[1].loudness } else { min_loudness }
 }
@@ -94,7 +83,7 @@ proof fn the_table_adds_up_power(level: Int, partner_level: Int) {
 }
 
 proof fn reached_means_loud(stay: Stay, tried: [Source], group: [Source]) {
-  require 1 <= group.size <= 2, is_retuned(tried, group)
+  require 1 <= group.size <= 2, is_allowed(tried, group)
 
   spec reach = reach_to(stay, group)
   spec partner_loudness = partner_loudness_in(tried)
@@ -119,7 +108,7 @@ proof fn the_counts_agree(
   tried: [Source],
   group: [Source],
 ) {
-  require 1 <= group.size <= 2, is_retuned(tried, group)
+  require 1 <= group.size <= 2, is_allowed(tried, group)
   claim count_reached(entries, mark, group, tried[0].loudness, partner_loudness_in(tried))
     == evidence.count_loud(entries, mark, tried)
 
@@ -132,7 +121,7 @@ proof fn the_counts_agree(
 }
 
 proof fn a_trial_is_true(found: Survey, tried: [Source], group: [Source], marks: Marks) {
-  require found.is_of(group, marks), is_retuned(tried, group)
+  require found.is_of(group, marks), is_allowed(tried, group)
 
   spec trial = found.trial_at(tried[0].loudness, partner_loudness_in(tried))
   claim found.leeway.has(tried[0].loudness) and found.partner_leeway.has(partner_loudness_in(tried))
