@@ -1,4 +1,5 @@
-// Works out the loudnesses at which a source, or a pair of sources, best fits the evidence.
+// Works out the loudnesses at which a source, or a pair of sources, best fits the evidence. `fit`
+// does that for the ranking, and `tune` for a form or a search. They differ only in their leeway.
 import ./candidate { Candidate, Member }
 import ./evidence { Mark, Marks, Stay, Tally }
 import ./source { Loudness, Source, disturbing_level, max_loudness, min_loudness }
@@ -10,6 +11,31 @@ part proofs/fitting
 pub const most_under = 10
 pub const most_over = 20
 
+// The loudnesses to try for a source. Among equal fits, the nearest to `favored` wins.
+data Leeway { softest: Loudness, favored: Loudness, loudest: Loudness }
+  where softest <= favored <= loudest
+
+// The ranking takes a setting to be roughly right, so it stays near that, and changes it least.
+fn near_setting(source: Source) -> Leeway {
+  setting = source.loudness
+  if source.is_measured {
+    return Leeway { softest: setting, favored: setting, loudest: setting }
+  }
+
+  Leeway {
+    softest: max(min_loudness, setting - most_under),
+    favored: setting,
+    loudest: min(max_loudness, setting + most_over),
+  }
+}
+
+// A suggestion is there to replace the setting, and an unmarked source has none. So those try every
+// loudness, and take the softest that will do.
+const any_loudness = Leeway { softest: min_loudness, favored: min_loudness, loudest: max_loudness }
+
+// A single source is tried as if it had a partner that's never heard, so one loudness will do.
+const no_partner = Leeway { softest: min_loudness, favored: min_loudness, loudest: min_loudness }
+
 // Nothing is left of any source after a loss of this many decibels.
 const total_loss = max_loudness + 1
 
@@ -18,7 +44,7 @@ type Loss = Int where 0 <= it <= total_loss
 // What's lost on the way to one stay, from a group's first source and from its partner.
 data Reach { loss: Loss, partner_loss: Loss }
 
-// A loudness for each of the two, and how they do. `change` is their distance from the settings.
+// A loudness for each of the two, and how they do. `change` is how far they are from those favored.
 data Trial { loudness: Loudness, partner_loudness: Loudness, change: Int, tally: Tally }
 
 // All that a group's trials need to know of it, and of the marks.
@@ -72,7 +98,7 @@ pub spec fn is_best_fit(fitted: [Source], group: [Source], marks: Marks) -> Bool
   }
 }
 
-// A single source is fitted as if its partner were never heard.
+// The group at the loudnesses that it's ranked at.
 pub fn fit(group: [Source], marks: Marks) -> Candidate {
   require 1 <= group.size <= 2
   claim identical(result.as_set(), group)
@@ -87,7 +113,8 @@ pub fn fit(group: [Source], marks: Marks) -> Candidate {
 
   claim result.tally.fit() >= evidence.tally(group, marks).fit()
 
-  found = survey(group, marks)
+  partner_leeway = if group.size == 2 { near_setting(group[1]) } else { no_partner }
+  found = survey(group, near_setting(group[0]), partner_leeway, marks)
   best = found.best_trial()
   var members: List<Member> = [Member { source: group[0], fitted_loudness: best.loudness }]
   if group.size == 2 {
@@ -107,43 +134,64 @@ pub fn fit(group: [Source], marks: Marks) -> Candidate {
   fitted
 }
 
-data Leeway { softest: Loudness, setting: Loudness, loudest: Loudness }
-  where softest <= setting <= loudest
+pub data Suggestion { loudness: Loudness, tally: Tally }
 
-fn leeway(source: Source) -> Leeway {
-  setting = source.loudness
-  if source.is_measured {
-    return Leeway { softest: setting, setting, loudest: setting }
-  }
-
-  Leeway {
-    softest: max(min_loudness, setting - most_under),
-    setting,
-    loudest: min(max_loudness, setting + most_over),
-  }
+// What the ranking would count for this source alone, at another loudness.
+pub spec fn tally_at(source: Source, loudness: Loudness, marks: Marks) -> Tally {
+  evidence.tally([Source { ..source, loudness }], marks)
 }
 
-fn partner_leeway(group: [Source]) -> Leeway {
-  if group.size == 2 { return leeway(group[1]) }
-  Leeway { softest: min_loudness, setting: min_loudness, loudest: min_loudness }
+spec fn is_no_better(tally: Tally, loudness: Loudness, best: Suggestion) -> Bool {
+  tally.fit() < best.tally.fit() or (tally.fit() == best.tally.fit() and loudness >= best.loudness)
 }
 
-fn survey(group: [Source], marks: Marks) -> Survey {
+// The softest setting at which this source fits best on its own.
+pub fn tune(source: Source, marks: Marks) -> Suggestion {
+  spec complaints = marks.count((_, mark) => mark == :disturbed)
+  claim result.tally == tally_at(source, result.loudness, marks)
+  claim result.tally.explained + result.tally.unexplained == complaints
+  claim every other: Loudness { is_no_better(tally_at(source, other, marks), other, result) }
+
+  found = survey([source], any_loudness, no_partner, marks)
+  best = found.best_trial()
+  prove every loudness: Loudness {
+    found.trial_at(loudness, min_loudness).tally == tally_at(source, loudness, marks)
+  } by {
+    a_trial_is_true(found, [Source { ..source, loudness }], [source], marks)
+  }
+
+  Suggestion { loudness: best.loudness, tally: best.tally }
+}
+
+// This leaves out the stays that the group couldn't disturb even at its loudest. A search makes a
+// survey for every spot in the hotel, so it goes over the marks just once.
+fn survey(group: [Source], leeway: Leeway, partner_leeway: Leeway, marks: Marks) -> Survey {
   require 1 <= group.size <= 2
+  claim result.leeway == leeway and result.partner_leeway == partner_leeway
   claim result.is_of(group, marks)
 
-  Survey {
-    leeway: leeway(group[0]),
-    partner_leeway: partner_leeway(group),
-    complaints: marks.count((_, mark) => mark == :disturbed),
-    disturbed: reaches(group, :disturbed, marks),
-    quiet: reaches(group, :quiet, marks),
+  (loudest, partner_loudest) = (leeway.loudest, partner_leeway.loudest)
+  var complaints = 0, disturbed = List<Reach>(), quiet = List<Reach>()
+  for stay, mark in marks {
+    spec seen = marks.entry_list()[..marks.size - _rest.size()]
+
+    invariant disturbed.size <= complaints == seen.count(it => it.value == :disturbed)
+    invariant stands_for(disturbed, seen, :disturbed, group, loudest, partner_loudest)
+    invariant stands_for(quiet, seen, :quiet, group, loudest, partner_loudest)
+
+    if mark == :empty { continue }
+    if mark == :disturbed { complaints += 1 }
+    reach = reach_to(stay, group)
+    if reach.loudness_needed(partner_loudest) > loudest { continue }
+    if mark == :disturbed { disturbed.push(reach) } else { quiet.push(reach) }
   }
+
+  Survey { leeway, partner_leeway, complaints, disturbed, quiet }
 }
 
 fn loss_to(stay: Stay, source: Source) -> Loss {
-  if not source.is_active(stay.night) { return total_loss }
-  min(total_loss, source.route_to(stay.room.spot()).loss())
+  loss = source.route_to(stay.room.spot()).loss()
+  if loss < total_loss and source.is_active(stay.night) { loss } else { total_loss }
 }
 
 fn reach_to(stay: Stay, group: [Source]) -> Reach {
@@ -155,29 +203,9 @@ fn reach_to(stay: Stay, group: [Source]) -> Reach {
   }
 }
 
-// The stays with this mark, without those that the group couldn't disturb even at its loudest.
-fn reaches(group: [Source], wanted: Mark, marks: Marks) -> List<Reach> {
-  require 1 <= group.size <= 2
-  claim result.size <= marks.count((_, mark) => mark == wanted)
-  claim stands_for(result, marks.entry_list(), wanted, group)
-
-  (loudest, partner_loudest) = (leeway(group[0]).loudest, partner_leeway(group).loudest)
-  var found = List<Reach>()
-  for stay, mark in marks {
-    spec seen = marks.entry_list()[..marks.size - _rest.size()]
-
-    invariant found.size <= seen.count(it => it.value == wanted)
-    invariant stands_for(found, seen, wanted, group)
-
-    if mark != wanted { continue }
-    reach = reach_to(stay, group)
-    if reach.loudness_needed(partner_loudest) <= loudest { found.push(reach) }
-  }
-
-  found
-}
-
-// The level that a source has to bring to disturb a room, if its partner brings too little.
+// The level that a source has to bring to disturb a room, if its partner brings too little. Each
+// row is the lowest level whose power makes up the rest of 30 dB's, by `sound.power`: 29 dB brings
+// 79% of that, and 24 dB is the first to bring the other 21%. `the_table_adds_up_power` proves it.
 table level_needed(partner_level: Int) -> Int {
   29      => 24
   28      => 26
@@ -239,7 +267,7 @@ fn Survey.trial(
   Trial {
     loudness,
     partner_loudness,
-    change: (loudness - @leeway.setting).abs() + (partner_loudness - @partner_leeway.setting).abs(),
+    change: (loudness - @leeway.favored).abs() + (partner_loudness - @partner_leeway.favored).abs(),
     tally: Tally { explained, unexplained: @complaints - explained, false_alarms },
   }
 }

@@ -97,3 +97,20 @@ test "fitting finds what trying every combination does" (
   sources = machines.map(it => it.source())
   for group in [sources[..1], sources[..]] { expect fit(group, marks) == model_fit(group, marks) }
 }
+
+// A room on the first floor.
+type Number = Int where 101 <= it <= 140
+
+test "tuning finds what trying every loudness does" (
+  at: Number,
+  entries: List<(Day, Number, Mark)>,
+) {
+  marks = painted(entries.map(((day, number, mark)) => (Int(day), Int(number), mark)))
+  best = tune(pump_in(at, 50, off: [2]), marks)
+  for loudness in min_loudness..=max_loudness {
+    tally = evidence.tally([pump_in(at, loudness, off: [2])], marks)
+    if loudness == best.loudness { expect tally == best.tally }
+    if loudness < best.loudness { expect tally.fit() < best.tally.fit() }
+    expect tally.fit() <= best.tally.fit()
+  }
+}

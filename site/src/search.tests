@@ -1,21 +1,6 @@
+import ./evidence { Mark }
 import ./example { example_case }
-import ./fixtures { Day, march_2026, painted, pump_in }
-
-type Number = Int where 101 <= it <= 140
-
-test "tuning finds what trying every loudness does" (
-  at: Number,
-  entries: List<(Day, Number, Mark)>,
-) {
-  marks = painted(entries.map(((day, number, mark)) => (Int(day), Int(number), mark)))
-  best = tune(pump_in(at, 50, off: [2]), marks)
-  for loudness in min_loudness..=max_loudness {
-    tally = evidence.tally([pump_in(at, loudness, off: [2])], marks)
-    if loudness == best.loudness { expect tally == best.tally }
-    if loudness < best.loudness { expect tally.fit() < best.tally.fit() }
-    expect tally.fit() <= best.tally.fit()
-  }
-}
+import ./fixtures { march_2026, painted, pump_in }
 
 test "a hidden source is found from the rooms that it disturbs" {
   building = Building { floors: 5, bays: 8 }

@@ -1,5 +1,5 @@
 // How sound spreads through a building. It takes whichever route loses the least.
-import ./building { Spot }
+import ./building { Spot, basement, max_floors }
 
 // What a sound loses at each step, in decibels.
 pub const floor_loss = 8
@@ -9,8 +9,12 @@ pub const corridor_loss = 4
 
 pub const max_decibels = 90
 
+// No route passes more of anything than there are floors from the basement to the highest roof.
+// Knowing that saves `loss` from checking for overflow, which is slow in a large search.
+pub type Count = Int where 0 <= it <= max_floors + 1 - basement
+
 // What a sound passes on its way. `corridor` is how many bays it travels along one.
-pub data Route { floors: Int = 0, walls: Int = 0, doors: Int = 0, corridor: Int = 0 }
+pub data Route { floors: Count = 0, walls: Count = 0, doors: Count = 0, corridor: Count = 0 }
 
 pub fn Route.loss(self) -> Int {
   @floors * floor_loss + @walls * wall_loss + @doors * door_loss + @corridor * corridor_loss
@@ -24,9 +28,11 @@ pub fn route(from: Spot, to: Spot) -> Route {
   floors = (from.level - to.level).abs()
   bays = (from.bay - to.bay).abs()
   doors = Int(from.row != :corridor) + Int(to.row != :corridor)
-  around = Route { floors, doors, corridor: bays }
-  through = Route { floors, walls: bays }
-  if from.row == to.row and through.loss() < around.loss() { through } else { around }
+  if from.row == to.row and bays * wall_loss < doors * door_loss + bays * corridor_loss {
+    return Route { floors, walls: bays }
+  }
+
+  Route { floors, doors, corridor: bays }
 }
 
 // What's lost between two spots that touch, or none if they don't.

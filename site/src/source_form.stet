@@ -4,7 +4,7 @@ import ./casebook { Refusal }
 import ./draft { Draft }
 import ./drafting
 import ./evidence { Tally }
-import ./search
+import ./fitting
 import ./source { Kind, max_loudness, max_sources, min_loudness }
 import ./store
 
@@ -137,7 +137,7 @@ view Trial() {
   source = drafting.preview else return
   tally = evidence.tally([source], store.book.marks)
 
-  best = search.tune(source, store.book.marks)
+  best = fitting.tune(source, store.book.marks)
 
   <p class="trial" role="status">
     "On its own it fits " <strong>"{tally.fit()}%"</strong>

@@ -24,19 +24,20 @@ spec fn count_reached(
   )
 }
 
-// It counts just as the whole of the marks would, at any loudnesses that the group may have.
+// It counts just as the whole of the marks would, at any loudnesses up to these.
 spec fn stands_for(
   stays: [Reach],
   entries: [MapEntry<Stay, Mark>],
   mark: Mark,
   group: [Source],
+  loudest: Loudness,
+  partner_loudest: Loudness,
 ) -> Bool {
   require 1 <= group.size <= 2
 
   every loudness: Loudness {
     every partner_loudness: Loudness {
-      if loudness <= leeway(group[0]).loudest
-          and partner_loudness <= partner_leeway(group).loudest {
+      if loudness <= loudest and partner_loudness <= partner_loudest {
         count_within(stays, loudness, partner_loudness)
           == count_reached(entries, mark, group, loudness, partner_loudness)
       }
@@ -65,11 +66,30 @@ spec fn Survey.allows(self, trial: Trial) -> Bool {
 
 spec fn Survey.is_of(self, group: [Source], marks: Marks) -> Bool {
   1 <= group.size <= 2
-    and @leeway == leeway(group[0])
-    and @partner_leeway == partner_leeway(group)
     and @complaints == marks.count((_, mark) => mark == :disturbed)
-    and stands_for(@disturbed, marks.entry_list(), :disturbed, group)
-    and stands_for(@quiet, marks.entry_list(), :quiet, group)
+    and stands_for(
+      @disturbed,
+      marks.entry_list(),
+      :disturbed,
+      group,
+      @leeway.loudest,
+      @partner_leeway.loudest,
+    )
+    and stands_for(
+      @quiet,
+      marks.entry_list(),
+      :quiet,
+      group,
+      @leeway.loudest,
+      @partner_leeway.loudest,
+    )
+}
+
+// These are the group's sources, in order, at any loudnesses.
+spec fn is_retuned(tried: [Source], group: [Source]) -> Bool {
+  tried.size == group.size and every at, source in group {
+    identical(tried[at], Source { ..source, loudness: tried[at].loudness })
+  }
 }
 
 spec fn partner_loudness_in(tried: [Source]) -> Loudness {
@@ -83,7 +103,7 @@ proof fn the_table_adds_up_power(level: Int, partner_level: Int) {
 }
 
 proof fn reached_means_loud(stay: Stay, tried: [Source], group: [Source]) {
-  require 1 <= group.size <= 2, is_allowed(tried, group)
+  require 1 <= group.size <= 2, is_retuned(tried, group)
 
   spec reach = reach_to(stay, group)
   spec partner_loudness = partner_loudness_in(tried)
@@ -108,7 +128,7 @@ proof fn the_counts_agree(
   tried: [Source],
   group: [Source],
 ) {
-  require 1 <= group.size <= 2, is_allowed(tried, group)
+  require 1 <= group.size <= 2, is_retuned(tried, group)
   claim count_reached(entries, mark, group, tried[0].loudness, partner_loudness_in(tried))
     == evidence.count_loud(entries, mark, tried)
 
@@ -121,13 +141,15 @@ proof fn the_counts_agree(
 }
 
 proof fn a_trial_is_true(found: Survey, tried: [Source], group: [Source], marks: Marks) {
-  require found.is_of(group, marks), is_allowed(tried, group)
+  require found.is_of(group, marks), is_retuned(tried, group)
+  require found.leeway.has(tried[0].loudness), found.partner_leeway.has(partner_loudness_in(tried))
 
   spec trial = found.trial_at(tried[0].loudness, partner_loudness_in(tried))
-  claim found.leeway.has(tried[0].loudness) and found.partner_leeway.has(partner_loudness_in(tried))
   claim trial.loudness == tried[0].loudness and trial.partner_loudness == partner_loudness_in(tried)
   claim trial.tally == evidence.tally(tried, marks)
-  claim trial.change == total_change(tried, group)
+  claim trial.change
+    == (trial.loudness - found.leeway.favored).abs()
+      + (trial.partner_loudness - found.partner_leeway.favored).abs()
 
   // One count is of the explained complaints, and the other of the false alarms.
   the_counts_agree(marks.entry_list(), :disturbed, tried, group)
