@@ -3,10 +3,9 @@
 .masthead { display: flex; flex-wrap: wrap; align-items: center; gap: 0.5rem 1rem; padding-block: 0.7rem; }
 h1 { margin: 0; display: flex; align-items: center; gap: 0.5rem; font-size: 1.35rem; }
 .actions { display: flex; align-items: center; gap: 0.25rem; margin-left: auto; }
-.page > .alert { margin-bottom: 1rem; }
 
 /* This stays in view however far the page is scrolled. */
-.unsaved { position: sticky; top: 0.5rem; z-index: 5; }
+.unsaved { position: sticky; top: 0.5rem; z-index: 5; margin-bottom: 1rem; }
 
 main { display: grid; grid-template-columns: minmax(0, 1fr) clamp(26rem, 35vw, 30rem); grid-template-rows: auto 1fr; gap: 1rem; align-items: start; }
 .findings { display: grid; grid-template-columns: minmax(0, 1fr); grid-row: span 2; gap: 1rem; outline: none; }

@@ -11,6 +11,7 @@ import ./inquiry
 import ./keys
 import ./loose_ends { LooseEnds }
 import ./readout { Readout }
+import ./rescue { UnreadableWarning }
 import ./schedule { Schedule }
 import ./sleepers { LightSleepers }
 import ./source_form { SourceForm }
@@ -35,16 +36,7 @@ view Page() {
       <h1><Icon name={icons.audio_waveform}/>"Hotel Noise Finder"</h1>
       <div class="actions"><CaseMenu/><Help/></div>
     </header>
-    if store.is_unreadable {
-      <p class="alert warning">
-        if store.is_stand_in {
-          "The case that was saved here couldn't be read, so this is the example. "
-        } else {
-          "The case that was saved here can't be read, so this is the hotel that was already open. "
-        }
-        "To get your case out for repair, choose “Save the unreadable case” in the Hotel menu."
-      </p>
-    }
+    <UnreadableWarning/>
     if store.is_unsaved {
       <p class="alert danger unsaved" role="alert">
         "Your changes couldn't be saved in this browser, which may be full. Save a file before you leave this page."

@@ -4,6 +4,7 @@ import uploads
 import widgets/menus { Menu, MenuItem }
 import ./cases
 import ./hotel_form { HotelForm, Purpose }
+import ./rescue { UnreadableItem }
 import ./store
 
 pub view CaseMenu() {
@@ -40,14 +41,5 @@ pub view CaseMenu() {
       on.close={@form = none}
     />
     none => {}
-  }
-}
-
-// A menu draws its items afresh each time that it opens, so this looks in the storage then.
-view UnreadableItem() {
-  var is_kept = not store.unreadable_texts().is_empty()
-
-  if @is_kept {
-    <MenuItem on.click={cases.download_unreadable()}>"Save the unreadable case"</MenuItem>
   }
 }

@@ -8,23 +8,24 @@ import ./casebook { Casebook }
 import ./clock
 import ./drafting
 import ./example { example_case }
+import ./history
 import ./inquiry
 import ./store
 
 pub fn switch_to(other: Casebook) {
   drafting.close()
   inquiry.follow_leader()
-  store.swap_case(other)
+  history.swap_case(other)
   calendar.show_opening_night()
 }
 
-// The night that suited one case may be years from the nights of another.
-pub fn undo() {
-  if store.undo_change() { calendar.show_opening_night() }
-}
+pub fn undo() { retrace(:back) }
 
-pub fn redo() {
-  if store.redo_change() { calendar.show_opening_night() }
+pub fn redo() { retrace(:forward) }
+
+// The night that suited one case may be years from the nights of another.
+fn retrace(direction: history.Direction) {
+  if history.go(direction) == :other_case { calendar.show_opening_night() }
 }
 
 fn switch_if_confirmed(other: Casebook) {
@@ -57,10 +58,4 @@ pub action open_file(file: File) {
 
 pub fn download() {
   Files.download(File([json.encode(store.book)], "hotel-noise-{clock.tonight}.json"))
-}
-
-pub fn download_unreadable() {
-  for at, text in store.unreadable_texts() {
-    Files.download(File([text], "hotel-noise-unreadable-{at + 1}.json"))
-  }
 }

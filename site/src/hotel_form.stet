@@ -4,6 +4,7 @@ import widgets/dialog
 import ./building { Bay, Building, Floor }
 import ./casebook { Casebook }
 import ./cases
+import ./history
 import ./store
 
 pub type Purpose = start | resize
@@ -20,7 +21,7 @@ pub view HotelForm(purpose: Purpose, on.close) {
     hotel: Text = if @name.is_blank() { "My hotel" } else { @name.trim() }
     match purpose {
       :start => cases.switch_to(Casebook(hotel, building))
-      :resize => store.change(book => remodel(edit book, hotel, building))
+      :resize => history.change(book => remodel(edit book, hotel, building))
     }
 
     on.close()

@@ -5,6 +5,7 @@ import widgets/toasts
 import ./building { Floor, Room }
 import ./calendar
 import ./evidence { Mark, Stay }
+import ./history
 import ./store
 
 pub table Brush | label: Str  | mark: Mark? | hint: Str {
@@ -46,7 +47,7 @@ pub fn add(room: Room) {
 pub fn lift() -> Stroke? { replace(edit @stroke, none) }
 
 pub fn save(wet: Stroke) {
-  store.change(book => book.paint(wet.night, wet.rooms, wet.mark))
+  history.change(book => book.paint(wet.night, wet.rooms, wet.mark))
 }
 
 pub fn cancel() { @stroke = none }
@@ -54,17 +55,17 @@ pub fn cancel() { @stroke = none }
 // This paints one room at once, and leaves alone any stroke that's under way.
 pub fn dab(room: Room) {
   (night, mark) = (calendar.night, @brush.mark)
-  store.change(book => book.paint(night, [room], mark))
+  history.change(book => book.paint(night, [room], mark))
 }
 
 // The rooms are chosen as the change is saved, since another tab may have just painted some.
 pub fn mark_rest_quiet(floor: Floor) {
   night = calendar.night
-  marked = store.change(book => book.mark_rest_quiet(night, floor))
+  marked = history.change(book => book.mark_rest_quiet(night, floor))
   toasts.show("Marked {marked.with_noun("room", "rooms")} quiet on floor {floor}.")
 }
 
 pub fn clear_night() {
   night = calendar.night
-  store.change(book => book.clear_night(night))
+  history.change(book => book.clear_night(night))
 }

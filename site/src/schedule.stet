@@ -5,6 +5,7 @@ import time { Date }
 import extra/data_table { Query }
 import ./calendar
 import ./drafting
+import ./history
 import ./source { Source, max_sources }
 import ./store
 import ./symbols { KindIcon }
@@ -75,6 +76,6 @@ view Switch(source: Source, night: Date) {
     type="checkbox"
     aria-label="{source.name} active on {calendar.name(night)}"
     checked={source.is_active(night)}
-    on.change={store.change(book => book.set_active(source.id, night, checked))}
+    on.change={history.change(book => book.set_active(source.id, night, checked))}
   />
 }

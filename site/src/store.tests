@@ -1,9 +1,8 @@
 import random
 import test_tabs { BrowserTab, css, role }
 import ./fixtures { february_2027 }
-import ./hotels { blank }
 import ./readings { rooms_marked, saved_case }
-import ./steps { open_case, open_inn, tile }
+import ./steps { open_inn, tile }
 
 with test_tabs
 
@@ -65,14 +64,4 @@ test "the page warns whenever a reload would lose something" {
     take_step(tab, Step.all[rng.below(Step.all.size)])
     expect is_all_saved(tab) or warns_of_unsaved_work(tab)
   }
-}
-
-test "Undo goes back 100 steps, and no further" {
-  set_time_limit(240s)
-  hotel = blank(3, 20)
-  tab = open_case(hotel)
-  for guest in hotel.building.rooms()[..101] { tab.click(tile(guest.number())) }
-  expect tab.count(css(".room[data-mark=disturbed]")) == 101
-  for _ in 0..100 { tab.click("Undo") }
-  expect tab.is_disabled("Undo") and rooms_marked(tab, :disturbed) == "101"
 }

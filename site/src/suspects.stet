@@ -3,6 +3,7 @@ import fields
 import extra/data_table { Query }
 import widgets/tabs
 import ./candidate { Candidate }
+import ./history
 import ./inquiry
 import ./store
 
@@ -84,7 +85,7 @@ pub view Suspects() {
     if store.book.sources.any(source => source.is_measured) {
       <button
         class="small treat-all"
-        on.click={store.change(book => book.treat_all_as_unmeasured())}
+        on.click={history.change(book => book.treat_all_as_unmeasured())}
       >
         "Treat all as unmeasured"
       </button>

@@ -5,6 +5,7 @@ import ./cases
 import ./clock
 import ./drafting
 import ./gestures
+import ./history
 import ./painting { Brush }
 import ./store
 import ./symbols { MarkIcon }
@@ -32,7 +33,7 @@ pub view Toolbar() {
       class="ghost icon"
       aria-label="Undo"
       data-tip="Undo"
-      disabled={not store.can_undo}
+      disabled={not history.can_undo}
       on.click={cases.undo()}
     >
       <Icon name={icons.undo_2}/>
@@ -41,7 +42,7 @@ pub view Toolbar() {
       class="ghost icon"
       aria-label="Redo"
       data-tip="Redo"
-      disabled={not store.can_redo}
+      disabled={not history.can_redo}
       on.click={cases.redo()}
     >
       <Icon name={icons.redo_2}/>

@@ -1,0 +1,1 @@
+.alert { margin-bottom: 1rem; }
