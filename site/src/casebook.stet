@@ -259,6 +259,12 @@ pub fn Casebook.treat_all_as_unmeasured(edit self) {
   @sources = @sources.map(source => Source { ..source, is_measured: false })
 }
 
+// Someone who renames the example has made it their own.
+pub fn Casebook.rename(edit self, hotel: Str) {
+  if hotel != @hotel { @is_example = false }
+  @hotel = hotel
+}
+
 // The marks of rooms that no longer exist are dropped, and the sources move in with the walls.
 pub fn Casebook.rebuild(edit self, building: Building) {
   claim every stay, mark in old @marks {

@@ -1,7 +1,7 @@
 // The source that's being added or changed. Nothing is saved until the person says so.
 import ./building { Spot, ground }
 import ./draft { Draft }
-import ./history
+import ./edits
 import ./inquiry
 import ./search { Guess }
 import ./source { Source }
@@ -66,7 +66,7 @@ pub fn close() { @entered = none }
 pub fn save() {
   finished = @draft else return
   picked = inquiry.picked?.ids()
-  history.change(book => finished.save_in(edit book))
+  edits.save_source(finished)
 
   // The pick stands, even if one of its sources has been renamed.
   if picked is some(ids) { inquiry.pick(ids) }
@@ -75,7 +75,7 @@ pub fn save() {
 
 pub fn remove() {
   unwanted = @draft else return
-  history.change(book => unwanted.remove_from(edit book))
+  edits.remove_source(unwanted)
   inquiry.follow_leader()
   close()
 }

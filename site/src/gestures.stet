@@ -1,9 +1,11 @@
 // Decides whether a press or a key paints. The views only pass their events here, and `painting`
-// does as it's told.
+// and `edits` do as they're told.
 import browser
 import ./building { Floor, Room }
+import ./calendar
 import ./cursor
 import ./drafting
+import ./edits
 import ./landmarks
 import ./lines { Line, Point }
 import ./painting { Stroke }
@@ -74,12 +76,12 @@ pub fn press_key_in_room(event: KeyEvent, room: Room) {
 // second Enter, or by one that's held down.
 pub fn click_rest_slept_well(click: PointerEvent, floor: Floor) {
   if ends_stray_press(click) { return }
-  painting.mark_rest_quiet(floor)
+  edits.mark_rest_quiet(calendar.night, floor)
   Window.focus(landmarks.floor_name(floor))
 }
 
 pub fn click_clear_night(click: PointerEvent) {
-  if not ends_stray_press(click) { painting.clear_night() }
+  if not ends_stray_press(click) { edits.clear_night(calendar.night) }
 }
 
 pub fn click_loose_end(room: Room) {

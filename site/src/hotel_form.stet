@@ -4,7 +4,7 @@ import widgets/dialog
 import ./building { Bay, Building, Floor }
 import ./casebook { Casebook }
 import ./cases
-import ./history
+import ./edits
 import ./store
 
 pub type Purpose = start | resize
@@ -21,7 +21,7 @@ pub view HotelForm(purpose: Purpose, on.close) {
     hotel: Text = if @name.is_blank() { "My hotel" } else { @name.trim() }
     match purpose {
       :start => cases.switch_to(Casebook(hotel, building))
-      :resize => history.change(book => remodel(edit book, hotel, building))
+      :resize => edits.rename_and_resize(hotel, building)
     }
 
     on.close()
@@ -51,13 +51,6 @@ pub view HotelForm(purpose: Purpose, on.close) {
 }
 
 fn plan(floors: Floor?, bays: Bay?) -> Building? { Building { floors: try floors, bays: try bays } }
-
-// Someone who renames the example has made it their own.
-fn remodel(edit book: Casebook, hotel: Str, building: Building) {
-  if hotel != book.hotel { book.is_example = false }
-  book.hotel = hotel
-  book.rebuild(building)
-}
 
 view Warning(purpose: Purpose, planned: Building?) {
   if purpose == :start {

@@ -1,11 +1,9 @@
-// The brush, the stroke that's being made with it, and the other ways to change a night's marks.
-// `gestures` decides when each of them happens.
+// The brush, and the stroke that's being made with it. `gestures` decides when one begins and ends.
 import time { Date }
-import widgets/toasts
-import ./building { Floor, Room }
+import ./building { Room }
 import ./calendar
+import ./edits
 import ./evidence { Mark, Stay }
-import ./history
 import ./store
 
 pub table Brush | label: Str  | mark: Mark? | hint: Str {
@@ -46,26 +44,9 @@ pub fn add(room: Room) {
 // Ends the stroke, and returns it unsaved.
 pub fn lift() -> Stroke? { replace(edit @stroke, none) }
 
-pub fn save(wet: Stroke) {
-  history.change(book => book.paint(wet.night, wet.rooms, wet.mark))
-}
+pub fn save(wet: Stroke) { edits.paint(wet.night, wet.rooms, wet.mark) }
 
 pub fn cancel() { @stroke = none }
 
 // This paints one room at once, and leaves alone any stroke that's under way.
-pub fn dab(room: Room) {
-  (night, mark) = (calendar.night, @brush.mark)
-  history.change(book => book.paint(night, [room], mark))
-}
-
-// The rooms are chosen as the change is saved, since another tab may have just painted some.
-pub fn mark_rest_quiet(floor: Floor) {
-  night = calendar.night
-  marked = history.change(book => book.mark_rest_quiet(night, floor))
-  toasts.show("Marked {marked.with_noun("room", "rooms")} quiet on floor {floor}.")
-}
-
-pub fn clear_night() {
-  night = calendar.night
-  history.change(book => book.clear_night(night))
-}
+pub fn dab(room: Room) { edits.paint(calendar.night, [room], @brush.mark) }

@@ -5,7 +5,7 @@ import time { Date }
 import extra/data_table { Query }
 import ./calendar
 import ./drafting
-import ./history
+import ./edits
 import ./source { Source, max_sources }
 import ./store
 import ./symbols { KindIcon }
@@ -76,6 +76,6 @@ view Switch(source: Source, night: Date) {
     type="checkbox"
     aria-label="{source.name} active on {calendar.name(night)}"
     checked={source.is_active(night)}
-    on.change={history.change(book => book.set_active(source.id, night, checked))}
+    on.change={edits.set_active(source.id, night, checked)}
   />
 }

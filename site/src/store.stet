@@ -1,4 +1,4 @@
-// The casebook, as it's saved in the browser. Change it through `history`, so that the
+// The casebook, as it's saved in the browser. Only `history` should change it, so that each
 // change can be undone.
 import storage
 import ./casebook { Casebook }

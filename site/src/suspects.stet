@@ -3,7 +3,7 @@ import fields
 import extra/data_table { Query }
 import widgets/tabs
 import ./candidate { Candidate }
-import ./history
+import ./edits
 import ./inquiry
 import ./store
 
@@ -83,10 +83,7 @@ pub view Suspects() {
     </header>
     <tabs.Panel id="ranking"><Ranking key={@selection} selection={@selection}/></tabs.Panel>
     if store.book.sources.any(source => source.is_measured) {
-      <button
-        class="small treat-all"
-        on.click={history.change(book => book.treat_all_as_unmeasured())}
-      >
+      <button class="small treat-all" on.click={edits.treat_all_as_unmeasured()}>
         "Treat all as unmeasured"
       </button>
     }
