@@ -10,13 +10,13 @@ import ./help { Help }
 import ./inquiry
 import ./keys
 import ./loose_ends { LooseEnds }
+import ./ranking_panel { RankingPanel }
 import ./readout { Readout }
 import ./rescue { UnreadableWarning }
 import ./schedule { Schedule }
 import ./sleepers { LightSleepers }
 import ./source_form { SourceForm }
 import ./store
-import ./suspects { Suspects }
 import ./toolbar { Toolbar }
 import ./tower { Tower }
 import ./verdict { Verdict }
@@ -50,7 +50,7 @@ view Page() {
           <SourceForm key={draft.original?.id} draft={draft}/>
         } else {
           <Verdict/>
-          <Suspects/>
+          <RankingPanel/>
           if inquiry.complaints > 0 { <LooseEnds/> }
           <LightSleepers/>
         }

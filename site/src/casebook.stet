@@ -164,8 +164,9 @@ pub fn Casebook.last_painted_night(self) -> Date? { @marks.map((stay, _) => stay
 
 pub fn Casebook.source(self, id: Int) -> Source? { @sources.first_where(source => source.id == id) }
 
-// A removed source's id isn't given out again, since another tab may still have its form open.
-// If a file has used up the ids, the last few are shared out instead.
+// This counts on from the highest id that the case has had, and so passes over a removed source's.
+// An id can still be given out again: after an Undo, in another case, or if a file has used them
+// up, when the last few are shared out. So a form and a pick compare more than the id.
 pub fn Casebook.unused_id(self) -> Int {
   claim every source in @sources { source.id != result }
   claim if @highest_id <= last_counted_id { result > @highest_id }
@@ -266,7 +267,7 @@ pub fn Casebook.rename(edit self, hotel: Str) {
 }
 
 // The marks of rooms that no longer exist are dropped, and the sources move in with the walls.
-pub fn Casebook.rebuild(edit self, building: Building) {
+pub fn Casebook.resize(edit self, building: Building) {
   claim every stay, mark in old @marks {
     if building.has_room(stay.room) { @marks.get(stay) == mark }
   }

@@ -46,7 +46,7 @@ test "a source is switched for one night at a time" {
 test "a smaller building drops marks, and keeps its sources" {
   var book = small_case()
   book.put_source(Source { ..pump_in(101, 50), spot: Spot { level: 4, bay: 1, row: :back } })
-  book.rebuild(Building { floors: 2, bays: 3 })
+  book.resize(Building { floors: 2, bays: 3 })
   expect book.marks == painted([(1, 101, :disturbed), (2, 101, :quiet)])
   expect book.sources.map(source => source.spot)
     == [room(205).spot(), Spot { level: 3, bay: 1, row: :back }]
@@ -116,7 +116,7 @@ test "a case file with extreme ids can still be filled with sources" {
   expect json.try_decode<Casebook>(json.encode(book)) == book
 }
 
-test "a removed source's id isn't given out again, even if the file's highest_id was too low" {
+test "the next id passes over a removed source's, even if the file's highest_id was too low" {
   var book = edited_case(each(0, 1), 1)
   book.remove_source(1)
   expect book.unused_id() == 2

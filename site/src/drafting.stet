@@ -15,7 +15,11 @@ pub live is_open = @draft is not none
 pub live preview = @draft.map(it => it.source_in(store.book))
 
 // The sources whose sound is drawn. While there's a draft, that's the draft alone.
-pub live sounding: List<Source> = if @preview is some(source) { [source] } else { inquiry.suspects }
+pub live sounding: List<Source> = if @preview is some(source) {
+  [source]
+} else {
+  inquiry.sources_on_show
+}
 
 pub fn start_new() {
   building = store.book.building

@@ -32,6 +32,6 @@ pub fn treat_all_as_unmeasured() { history.change(book => book.treat_all_as_unme
 pub fn rename_and_resize(hotel: Str, building: Building) {
   history.change(book => {
     book.rename(hotel)
-    book.rebuild(building)
+    book.resize(building)
   })
 }

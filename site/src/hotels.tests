@@ -44,7 +44,7 @@ pub fn inn() -> Casebook {
 
 pub fn inn_resized(floors: Floor, bays: Bay) -> Casebook {
   var book = inn()
-  book.rebuild(Building { floors, bays })
+  book.resize(Building { floors, bays })
   book
 }
 

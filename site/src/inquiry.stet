@@ -18,7 +18,7 @@ pub live picked =
   @ranked.first_where(it => it.ids() == @last_pick?.ids() and it.name() == @last_pick?.name())
 
 pub live candidate = @picked else @leader else @ranked.first()
-pub live suspects = @candidate?.as_fitted() else []
+pub live sources_on_show = @candidate?.as_fitted() else []
 
 pub fn pick(ids: [Int]) { @last_pick = @ranked.first_where(it => it.ids() == ids) }
 

@@ -12,8 +12,8 @@ import ./source { Source }
 import ./store
 
 pub view LooseEnds() {
-  live unexplained = evidence.stays_found(:unexplained, inquiry.suspects, store.book.marks)
-  live false_alarms = evidence.stays_found(:false_alarm, inquiry.suspects, store.book.marks)
+  live unexplained = evidence.stays_found(:unexplained, inquiry.sources_on_show, store.book.marks)
+  live false_alarms = evidence.stays_found(:false_alarm, inquiry.sources_on_show, store.book.marks)
 
   <section class="panel" aria-label="Loose ends">
     <div class="loose-ends unexplained">
@@ -22,7 +22,7 @@ pub view LooseEnds() {
       } else {
         <h3><span class="flag" aria-hidden="true">"?"</span>"Unexplained complaints"</h3>
         <ByNight stays={@unexplained}>
-          view note(night) { {excuse(inquiry.suspects, night)} }
+          view note(night) { {excuse(inquiry.sources_on_show, night)} }
         </ByNight>
         <button class="small" on.click={look_for_source()}>
           <Icon name={icons.locate_fixed}/>"Where else could it come from?"
@@ -41,7 +41,7 @@ pub view LooseEnds() {
 }
 
 fn look_for_source() {
-  if search.locate(inquiry.suspects, store.book.marks, store.book.building) is some(guess) {
+  if search.locate(inquiry.sources_on_show, store.book.marks, store.book.building) is some(guess) {
     drafting.start_at(guess)
   } else {
     toasts.show("No spot in the hotel fits those complaints.")

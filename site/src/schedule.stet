@@ -10,15 +10,15 @@ import ./source { Source, max_sources }
 import ./store
 import ./symbols { KindIcon }
 
-data Line { id: Int }
-Line is fields.Fields
+data SourceRow { id: Int }
+SourceRow is fields.Fields
 
 pub view Schedule() {
-  live lines = store.book.sources.map(source => Line { id: source.id })
+  live rows = store.book.sources.map(source => SourceRow { id: source.id })
   live columns = [data_table.column("source", "Source", has_data: false)]
     + calendar.week.map(night => night_column(night))
   live table =
-    data_table.table(@lines, line => "{line.id}", @columns, Query { page_size: max_sources })
+    data_table.table(@rows, row => "{row.id}", @columns, Query { page_size: max_sources })
 
   <section class="panel schedule">
     <header>
@@ -37,8 +37,8 @@ pub view Schedule() {
       cards={false}
       class="pin-first"
     >
-      view cell(line, field) {
-        source = store.book.source(line.id) else return
+      view cell(row, field) {
+        source = store.book.source(row.id) else return
         if Date.parse(field) is some(night) {
           <Switch source={source} night={night}/>
         } else {

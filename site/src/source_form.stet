@@ -27,7 +27,7 @@ pub view SourceForm(draft: Draft) {
     <NameFields draft={draft}/>
     <PlaceFields draft={draft}/>
     <LoudnessField draft={draft}/>
-    <Trial/>
+    <FitPreview/>
     if @refusal is some(refusal) {
       <p class="alert danger" role="alert">{explain(refusal)}</p>
     }
@@ -133,7 +133,7 @@ view LoudnessField(draft: Draft) {
   </label>
 }
 
-view Trial() {
+view FitPreview() {
   source = drafting.preview else return
   tally = evidence.tally([source], store.book.marks)
 

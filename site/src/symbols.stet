@@ -1,4 +1,4 @@
-// The words and icons for kinds of source and for marks.
+// The icons for kinds of source and for marks.
 import icons { Icon }
 import ./evidence { Mark }
 import ./source { Kind }

@@ -23,7 +23,7 @@ fn Selection.candidates(self) -> List<Candidate> {
   }
 }
 
-data Line {
+data RankingRow {
   ids: List<Int>,
   name: Text,
   loudnesses: Text,
@@ -33,11 +33,11 @@ data Line {
   false_alarms: Int,
 }
 
-Line is fields.Fields
+RankingRow is fields.Fields
 
-fn line_for(candidate: Candidate) -> Line {
+fn row_for(candidate: Candidate) -> RankingRow {
   tally = candidate.tally
-  Line {
+  RankingRow {
     ids: candidate.ids(),
     name: candidate.name(),
     loudnesses: fitted_loudnesses(candidate),
@@ -65,7 +65,7 @@ live columns = [
   data_table.column("false_alarms", "False alarms"),
 ]
 
-pub view Suspects() {
+pub view RankingPanel() {
   var selection = Selection.shortlist
 
   <section class="panel suspects">
@@ -81,7 +81,7 @@ pub view Suspects() {
         view label(tab) { {tab.label} }
       </tabs.Tabs>
     </header>
-    <tabs.Panel id="ranking"><Ranking key={@selection} selection={@selection}/></tabs.Panel>
+    <tabs.Panel id="ranking"><RankingTable key={@selection} selection={@selection}/></tabs.Panel>
     if store.book.sources.any(source => source.is_measured) {
       <button class="small treat-all" on.click={edits.treat_all_as_unmeasured()}>
         "Treat all as unmeasured"
@@ -90,13 +90,13 @@ pub view Suspects() {
   </section>
 }
 
-view Ranking(selection: Selection) {
+view RankingTable(selection: Selection) {
   var query = Query { page_size: rows_per_page }
 
-  live lines = selection.candidates().map(line_for)
+  live rows = selection.candidates().map(row_for)
   live table = data_table.table(
-    @lines,
-    line => line.ids.map(id => "{id}").join("+"),
+    @rows,
+    row => row.ids.map(id => "{id}").join("+"),
     @columns,
     @query,
     on.query: @query = value,
@@ -108,24 +108,24 @@ view Ranking(selection: Selection) {
     empty={selection.when_empty}
     cards={false}
   >
-    view cell(line, field) {
+    view cell(row, field) {
       match field {
-        "name" => <Name line={line}/>
-        "fit" => <span class="fit" style.--fit="{line.fit}%">"{line.fit}%"</span>
-        else => "{@table.cell_text(line, field)}"
+        "name" => <Name row={row}/>
+        "fit" => <span class="fit" style.--fit="{row.fit}%">"{row.fit}%"</span>
+        else => "{@table.cell_text(row, field)}"
       }
     }
   </data_table.Table>
-  if @lines.size > rows_per_page { <data_table.Footer table={@table} class="paging"/> }
+  if @rows.size > rows_per_page { <data_table.Footer table={@table} class="paging"/> }
 }
 
-view Name(line: Line) {
+view Name(row: RankingRow) {
   <button
     class="plain row-link"
-    aria-current={inquiry.candidate?.ids() == line.ids}
-    on.click={inquiry.pick(line.ids)}
+    aria-current={inquiry.candidate?.ids() == row.ids}
+    on.click={inquiry.pick(row.ids)}
   >
-    {line.name}
+    {row.name}
   </button>
-  if not line.loudnesses.is_empty() { <small class="fitted">{line.loudnesses}</small> }
+  if not row.loudnesses.is_empty() { <small class="fitted">{row.loudnesses}</small> }
 }
