@@ -1,7 +1,6 @@
 // The marks that the candidate on show gets wrong, night by night.
 import icons { Icon }
 import time { Date }
-import widgets/toasts
 import ./calendar
 import ./drafting
 import ./evidence { Stay }
@@ -41,11 +40,8 @@ pub view LooseEnds() {
 }
 
 fn look_for_source() {
-  if search.locate(inquiry.sources_on_show, store.book.marks, store.book.building) is some(guess) {
-    drafting.start_at(guess)
-  } else {
-    toasts.show("No spot in the hotel fits those complaints.")
-  }
+  guess = search.locate(inquiry.sources_on_show, store.book.marks, store.book.building)
+  drafting.start_at(guess else panic("there's a guess whenever a complaint is unexplained"))
 }
 
 // Why these sources leave a complaint from this night unexplained.

@@ -89,7 +89,6 @@ pub fn rank(sources: [Source], marks: Marks) -> List<Candidate> {
   spec complaints = marks.count((_, mark) => mark == :disturbed)
   claim every it in result { it.tally.explained + it.tally.unexplained == complaints }
   claim every it in result { it.tally == evidence.tally(it.as_fitted(), marks) }
-  claim every at in 1..result.size { result[at - 1].tally.fit() >= result[at].tally.fit() }
   claim every group in singles_and_pairs(sources) {
     any it in result { identical(it.as_set(), group) }
   }

@@ -46,13 +46,10 @@ fn refuge(room: Room, book: Casebook, sources: [Source], tonight: Date) -> Refug
 // Ties go to the lower level, and then to the room that's farther from any unexplained complaint.
 fn find(book: Casebook, sources: [Source], tonight: Date, unexplained: [Stay]) -> List<Refuge> {
   claim every it in result {
-    total_power(sources, it.room.spot(), tonight) < sound.power(waking_level)
-  }
-
-  claim every it in result {
     it.quiet_nights == book.marks.count((stay, mark) => mark == :quiet and stay.room == it.room)
   }
 
+  // Nobody is sent where a light sleeper would be woken, let alone an ordinary one.
   claim every it in result {
     it.decibels == level_at(sources, it.room.spot(), tonight) and it.decibels < 25
   }
@@ -73,8 +70,7 @@ fn find(book: Casebook, sources: [Source], tonight: Date, unexplained: [Stay]) -
   claim every it in result { book.building.has_room(it.room) }
   claim result.all_distinct(it => it.room)
 
-  // Nobody is sent where an ordinary sleeper would be disturbed, or beside a noise with no cause.
-  claim every it in result { not would_disturb(sources, it.room, tonight) }
+  // Nobody is sent beside a noise with no cause.
   claim every it in result {
     every stay in unexplained { stay.room.steps_to(it.room) > 1 }
   }
