@@ -1,11 +1,11 @@
 import random
-import test_tabs { css, open_tab }
+import test_tabs { css, open_tab, wait }
 import ./building { Building, max_bays, max_floors }
 import ./casebook { Casebook }
 import ./evidence { Mark }
 import ./fixtures { date, february_2027, pump_in, room, unmeasured }
 import ./hotels { inn }
-import ./readings { rooms_marked }
+import ./readings { key_tags, ranking_fits, rooms_marked, verdict }
 import ./source { max_sources, would_disturb }
 import ./steps { open_case, open_inn, tile }
 
@@ -73,4 +73,41 @@ test "a culprit that's 12 dB over its setting is named alone, among 12 sources a
   tab.click(tile(101))
   expect tab.texts(css(".verdict :is(h2, .fitted)"))
     == ["Pump 516", "Pump 516 fits best at 60 dB, 12 dB over its setting."]
+}
+
+test "the example in README.md runs as shown" {
+  set_time_limit(120s)
+  tab = open_tab("/")
+  tab.click("Start your own")
+  tab.type("Guest floors", "3")
+  tab.type("Rooms on each side", "8")
+  for button in ["Start", "Sun, Feb 28: not painted"] { tab.click(button) }
+  wait(1s)
+  for number in [201, 202, 203, 205, 315] { tab.click(tile(number)) }
+  for target in ["Empty", tile(204), tile(206)] { tab.click(target) }
+  for floor in 1..=3 { tab.click("Rest slept well on floor {floor}") }
+  for (kind, level, bay) in [("pump", "2", "2"), ("ice_machine", "1", "1")] {
+    tab.click("Add a source")
+    tab.type("Kind", kind)
+    tab.type("Level", level)
+    tab.type("In line with", bay)
+    tab.type("Side", "corridor")
+    tab.click("Save source")
+  }
+
+  expect verdict(tab) == [
+    "Best explanation",
+    "Pump",
+    "80% fit",
+    "4 explained + 1 unexplained = 5 complaints",
+    "Pump fits best at 42 dB, 6 dB under its setting.",
+  ]
+  expect ranking_fits(tab) == ["Pump at 42 dB 80%", "Ice machine at 47 dB 23%"]
+  expect tab.texts(css(".unexplained :is(.stay, small)")) == ["315", "Out of earshot"]
+  expect key_tags(tab) == [
+    "116, 1 quiet night, 12 dB",
+    "115, 1 quiet night, 12 dB",
+    "314, 1 quiet night, 15 dB",
+    "114, 1 quiet night, 16 dB",
+  ]
 }
