@@ -60,6 +60,7 @@ pub fn tally(sources: [Source], marks: Marks) -> Tally {
   for stay, mark in marks {
     spec seen = marks.entry_list()[..marks.size - _rest.size()]
 
+    // Each claim holds of the marks seen so far.
     invariant counts.explained + counts.unexplained == seen.count(it => it.value == :disturbed)
     invariant counts.explained == count_loud(seen, :disturbed, sources)
     invariant counts.false_alarms == count_loud(seen, :quiet, sources)

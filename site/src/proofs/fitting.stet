@@ -115,6 +115,8 @@ proof fn reached_means_loud(stay: Stay, tried: [Source], group: [Source]) {
 
   // A source that's off, or too far away, has the total loss, and so no power.
   prove tried[0].power_at(stay.room.spot(), stay.night) == sound.power(level)
+
+  // The same goes for its partner.
   prove if group.size == 2 {
     tried[1].power_at(stay.room.spot(), stay.night) == sound.power(partner_level)
   }
